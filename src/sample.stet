@@ -7,6 +7,9 @@ pub type Sample {
   pub readonly pages: Set<Text>,               // The shared pages, which all of them checked.
   pub readonly finders: Map<Text, Set<Text>>,  // For each defect, those of them who found it there.
 }
+  claim @auditors.size >= 2
+  // No defect is counted without a finder.
+  claim every _, found_by in @finders { found_by.size >= 1 }
 
 pub fn Sample.new(audit: Audit, auditors: Set<Text>) -> Sample {
   require auditors.size >= 2
@@ -23,9 +26,6 @@ pub fn Sample.new(audit: Audit, auditors: Set<Text>) -> Sample {
         and is_shared(audit, auditors, finding.page)
     }
   }
-
-  // No defect is counted without a finder.
-  claim every _, found_by in result.finders { found_by.size >= 1 }
 
   pages = shared_pages(audit, auditors)
   var finders = Map<Text, Set<Text>>()

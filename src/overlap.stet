@@ -1,0 +1,53 @@
+// Tabulates how far the auditors' findings overlap.
+import ./sample { Sample }
+
+// The counts that the estimators work from.
+pub data Overlap {
+  found: Size,        // Distinct defects.
+  once: Size,         // Those that exactly one auditor found.
+  twice: Size,        // Those that exactly two found.
+  alone: List<Size>,  // For each auditor, those that nobody else found.
+} where alone.size >= 2
+
+pub fn Overlap.new(sample: Sample) -> Overlap {
+  claim result.found == sample.finders.size
+  claim result.alone.size == sample.auditors.size
+  claim result.exists() == any _, found_by in sample.finders { found_by.size >= 2 }
+
+  var alone = Map<Text, Size>()
+  for _, found_by in sample.finders {
+    if found_by.size == 1 { alone.get_or_insert(found_by.key_at(0), 0) += 1 }
+  }
+
+  Overlap {
+    found: sample.finders.size,
+    once: found_by_exactly(sample, 1),
+    twice: found_by_exactly(sample, 2),
+    alone: sample.auditors.map(auditor => alone.get(auditor) else 0),
+  }
+}
+
+// Whether any defect was found by more than one auditor.
+pub fn Overlap.exists(self) -> Bool { @found > @once }
+
+pub fn Overlap.auditor_count(self) -> Size { @alone.size }
+
+pub fn found_by_exactly(sample: Sample, auditor_count: Int) -> Size {
+  sample.finders.count((_, found_by) => found_by.size == auditor_count)
+}
+
+// For each pair of auditors, how many defects both found. The diagonal has each one's own count.
+pub fn in_common(sample: Sample) -> List<List<Int>> {
+  var table = List.filled(sample.auditors.size, List.filled(sample.auditors.size, 0))
+  for _, found_by in sample.finders {
+    positions = found_by.map(auditor => {
+      sample.auditors.position(auditor) else panic("every finder is a compared auditor")
+    })
+
+    for row in positions {
+      for column in positions { table[row][column] += 1 }
+    }
+  }
+
+  table
+}
