@@ -1,5 +1,6 @@
 // Short ways to write an audit in a test.
 import ./audit { Audit, Finding }
+import ./overlap { Overlap }
 
 pub fn names(words: Str) -> Set<Text> { Set.of(words.words().map(word => "{word}")) }
 
@@ -19,4 +20,8 @@ pub fn audit_of(checked: [Str], findings: [Str]) -> Audit {
   }
 
   audit
+}
+
+pub fn overlap_of(alone: [Size], twice: Size) -> Overlap {
+  Overlap { found: alone.sum() + twice, once: alone.sum(), twice, alone }
 }

@@ -1,0 +1,30 @@
+// The estimate that's offered to the client, and the reasons for offering none.
+import ./estimators
+import ./overlap { Overlap }
+import ./sample { Sample }
+
+pub data Estimate {
+  found: Size,      // Distinct defects found on the shared pages.
+  remaining: Size,  // Those there that nobody has found yet.
+}
+
+pub type NoEstimate = no_shared_pages | nothing_found | no_overlap
+
+pub fn Estimate.new(sample: Sample) -> Estimate {
+  // There's an estimate exactly when two auditors found the same defect.
+  claim succeeds == any _, found_by in sample.finders { found_by.size >= 2 }
+  claim if succeeds {
+    result.found == sample.finders.size and result.total() >= result.found
+  }
+
+  overlap = Overlap(sample)
+  if not overlap.exists() { fail why_none(sample) }
+  Estimate { found: overlap.found, remaining: estimators.unequal_skill(overlap) }
+}
+
+pub fn Estimate.total(self) -> Int { @found + @remaining }
+
+fn why_none(sample: Sample) -> NoEstimate {
+  if sample.pages.is_empty() { return :no_shared_pages }
+  if sample.finders.is_empty() { :nothing_found } else { :no_overlap }
+}

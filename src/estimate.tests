@@ -1,0 +1,17 @@
+import ./helpers { audit_of, names }
+
+fn estimate_of(checked: [Str], findings: [Str]) -> Estimate {
+  Estimate(Sample(audit_of(checked, findings), names("ann bob")))
+}
+
+test "the total is what was found plus what remains" {
+  findings = ["ann / both", "bob / both", "ann / a1", "ann / a2", "bob / b1", "bob / b2"]
+  estimate = estimate_of(["ann /", "bob /"], findings)
+  expect (estimate.found, estimate.remaining, estimate.total()) == (5, 2, 7)
+}
+
+test "each reason for offering no total" {
+  expect estimate_of(["ann /a", "bob /b"], ["ann /a d1", "bob /b d1"]) fails :no_shared_pages
+  expect estimate_of(["ann /", "bob /"], []) fails :nothing_found
+  expect estimate_of(["ann /", "bob /"], ["ann / d1", "ann / d1", "bob / d2"]) fails :no_overlap
+}
