@@ -1,7 +1,7 @@
 // What the auditors handed in. Each name has one spelling here, so names are compared with `==`.
 
 // One auditor's report of one defect on one page.
-pub data Finding { auditor: Text, page: Text, defect: Text, category: Text }
+pub data Finding { auditor: Text, page: Text, defect: Text, category: Text? }
 
 pub data Audit {
   checked: Map<Text, Set<Text>>,  // Each auditor's pages, including those where they found nothing.

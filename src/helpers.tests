@@ -15,7 +15,7 @@ pub fn audit_of(checked: [Str], findings: [Str]) -> Audit {
 
   for line in findings {
     words = line.words().list()
-    category = words.get(3) else "general"
+    category = words.get(3)
     audit.findings.push(Finding { auditor: words[0], page: words[1], defect: words[2], category })
   }
 

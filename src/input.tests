@@ -1,0 +1,32 @@
+import ./helpers { audit_of }
+
+const checked = "auditor,page\nAnn,/\nBob,/\n"
+const header = "auditor,page,defect\n"
+
+test "a spreadsheet's export is read, whatever its separator and its other columns" {
+  findings = "\u{feff}Note; Defect ;PAGE;Auditor;Category\r\n\"a; b\";d1;/;Ann;forms\r\n;;;;\r\n"
+  expect read_audit(checked, findings) == audit_of(["Ann /", "Bob /"], ["Ann / d1 forms"])
+}
+
+test "case and spaces don't make a new auditor, defect or category, but case makes a new page" {
+  findings = "auditor,page,defect,category\nANN , / ,d1,Forms\nbob,/A, D1,FORMS\nBob,/a,d2, \n"
+  expect read_audit(checked, findings)
+    == audit_of(["Ann /", "Bob /"], ["Ann / d1 Forms", "Bob /A d1 Forms", "Bob /a d2"])
+}
+
+test "a mistake is refused, with its line" {
+  (findings, line, message) = each(
+    ("", 1, "there's no \"auditor\" column"),
+    ("auditor,page\n", 1, "there's no \"defect\" column"),
+    ("{header}Ann,/,d1\nAnn,/, \n", 3, "the \"defect\" cell is blank"),
+    ("{header}Anne,/,d1\n", 2, "\"Anne\" has no checked pages listed"),
+    ("{header}Ann,/\n", 2, "a row has a different number of cells than the header"),
+  )
+
+  _ = read_audit(checked, findings) catch e {
+    expect e == BadInput { source: :findings, line, message }
+    return
+  }
+
+  panic("it was accepted")
+}
