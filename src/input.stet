@@ -1,12 +1,12 @@
 // Reads an audit from CSV text.
 import csv
 import unicode
-import ./audit { Audit, Finding }
+import ./audit { Audit, Duplicate, Finding }
 
-pub type Source = checked | findings
+pub type Source = checked | findings | duplicates
 pub data BadInput { source: Source, line: Int, message: Text }
 
-pub fn read_audit(checked_csv: Str, findings_csv: Str) -> Audit {
+pub fn read_audit(checked_csv: Str, findings_csv: Str, duplicates_csv: Str? = none) -> Audit {
   var auditors = Spellings {}, defects = Spellings {}, categories = Spellings {}
   var audit = Audit { checked: Map(), findings: [] }
   each_row(checked_csv, :checked, ["auditor", "page"], row => {
@@ -25,7 +25,26 @@ pub fn read_audit(checked_csv: Str, findings_csv: Str) -> Audit {
     })
   })
 
+  if duplicates_csv is some(text) { audit.duplicates = read_duplicates(text, defects) }
   audit
+}
+
+// An unknown id is refused, since a mistyped one would hide an overlap and inflate the estimate.
+fn read_duplicates(text: Str, defects: Spellings) -> List<Duplicate> {
+  var duplicates = List<Duplicate>()
+  each_row(text, :duplicates, ["defect", "same_as"], row => {
+    duplicates.push(Duplicate {
+      defect: reported_defect(row, "defect", defects),
+      same_as: reported_defect(row, "same_as", defects),
+    })
+  })
+
+  duplicates
+}
+
+fn reported_defect(row: Row, column: Str, defects: Spellings) -> Text {
+  id = row.required(column)
+  defects.find(id) else fail row.problem("nobody reported a defect \"{id}\"")
 }
 
 // Gives names that differ only in case the spelling that came first. Pages don't go through this,

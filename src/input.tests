@@ -30,3 +30,14 @@ test "a mistake is refused, with its line" {
 
   panic("it was accepted")
 }
+
+test "a duplicate has to name defects that were reported" {
+  findings = "{header}Ann,/,A1\nBob,/,B1\n"
+  expect read_audit(checked, findings, "defect,same_as\nb1,a1\n").duplicates
+    == [Duplicate { defect: "B1", same_as: "A1" }]
+  expect read_audit(
+    checked,
+    findings,
+    "defect,same_as\n{each("B1,A2", "B2,A1")}\n",
+  ) fails BadInput { source: :duplicates, line: 2, .. }
+}
