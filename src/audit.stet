@@ -17,3 +17,21 @@ pub fn Audit.has_checked(self, auditor: Str, page: Str) -> Bool {
 
   @checked.get(auditor) is some(pages) and pages.has(page)
 }
+
+// Every page that was checked, or that has a finding.
+pub fn Audit.pages(self) -> Set<Text> {
+  var pages = Set<Text>()
+  for _, checked in @checked { pages.add_all(checked) }
+  for finding in @findings { pages.add(finding.page) }
+  pages
+}
+
+pub fn Audit.defects(self) -> Set<Text> {
+  claim every id: Text {
+    result.has(id) == any finding in @findings { finding.defect == id }
+  }
+
+  var defects = Set<Text>()
+  for finding in @findings { defects.add(finding.defect) }
+  defects
+}

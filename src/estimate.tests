@@ -1,7 +1,8 @@
 import ./helpers { audit_of, names }
 
 fn estimate_of(checked: [Str], findings: [Str]) -> Estimate {
-  Estimate(Sample(audit_of(checked, findings), names("ann bob")))
+  audit = audit_of(checked, findings)
+  Estimate(audit, Sample(audit, names("ann bob")))
 }
 
 test "the total is what was found plus what remains" {

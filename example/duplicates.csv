@@ -1,0 +1,3 @@
+defect,same_as
+cannot-leave-menu,menu-trap
+logo-unnamed,logo-no-alt

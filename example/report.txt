@@ -1,0 +1,31 @@
+Scope
+  Auditors compared       Ana, Ben, Chi
+  Pages they all checked  3 of 4 (the shared pages)
+  Defects on all pages    22
+
+  Page left out  Not checked by
+  /help          Chi
+
+Overlap on the shared pages
+  Auditor  Found  Alone  With Ana  With Ben  With Chi
+  Ana         14      5         -         6         5
+  Ben         10      4         6         -         2
+  Chi          7      2         5         2         -
+
+  Found by exactly  Defects
+  1 auditor              11
+  2 auditors              7
+  3 auditors              2
+
+Estimate for the shared pages
+  Distinct defects found  20
+  Likely remaining         5
+  Estimated total         25
+
+  With the 2 defects found only on pages left out, the total is 27. What
+  remains on those pages isn't estimated.
+
+  Estimator  Missed  Allows for
+  Chao Mt         5  auditors of unequal skill (used above)
+  Chao Mh         5  defects of unequal difficulty
+  Jackknife       7  defects of unequal difficulty

@@ -1,0 +1,108 @@
+// Words the report for the client.
+import ./audit { Audit }
+import ./duplicates
+import ./estimate { Estimate, NoEstimate }
+import ./estimators
+import ./layout { grid, paragraph, section, stack }
+import ./overlap { Overlap, found_by_exactly, in_common }
+import ./sample { Sample }
+
+pub fn write(submitted: Audit, compared: Set<Text>) -> Text {
+  audit = duplicates.merge(submitted)
+  sample = Sample(audit, compared)
+  overlap = Overlap(sample)
+  findings = [scope_section(audit, sample), overlap_section(sample, overlap)]
+  estimate = Estimate(audit, sample) catch reason {
+    return stack(findings + [no_estimate_section(reason)])
+  }
+
+  stack(findings + [estimate_section(estimate, overlap)])
+}
+
+fn scope_section(audit: Audit, sample: Sample) -> Text {
+  pages = audit.pages()
+  var left_out: List<List<Text>> = [["Page left out", "Not checked by"]]
+  for page in pages.difference(sample.pages) {
+    skipped_by = sample.auditors.filter(auditor => not audit.has_checked(auditor, page))
+    left_out.push([page, skipped_by.keys().join(", ")])
+  }
+
+  summary: List<List<Text>> = [
+    ["Auditors compared", sample.auditors.keys().join(", ")],
+    ["Pages they all checked", "{sample.pages.size} of {pages.size} (the shared pages)"],
+    ["Defects on all pages", "{audit.defects().size}"],
+  ]
+
+  section("Scope", [grid(summary, 0), if left_out.size > 1 { grid(left_out, 0) } else { "" }])
+}
+
+fn overlap_section(sample: Sample, overlap: Overlap) -> Text {
+  if overlap.found == 0 { return "" }
+
+  var frequencies: List<List<Text>> = [["Found by exactly", "Defects"]]
+  for count in 1..=sample.auditors.size {
+    frequencies.push([count.with_noun("auditor"), "{found_by_exactly(sample, count)}"])
+  }
+
+  section("Overlap on the shared pages", [auditor_table(sample, overlap), grid(frequencies, 1)])
+}
+
+fn auditor_table(sample: Sample, overlap: Overlap) -> Text {
+  headings: List<Text> = ["Auditor", "Found", "Alone"]
+  var rows: List<List<Text>> = [headings + sample.auditors.map(auditor => "With {auditor}")]
+  for at, counts in in_common(sample) {
+    var row: List<Text> = [sample.auditors.key_at(at), "{counts[at]}", "{overlap.alone[at]}"]
+    for other, count in counts {
+      row.push(if other == at { "-" } else { "{count}" })
+    }
+
+    rows.push(row)
+  }
+
+  grid(rows, sample.auditors.size + 2)
+}
+
+fn no_estimate_section(reason: NoEstimate) -> Text {
+  why = match reason {
+    :no_shared_pages => "no page was checked by every compared auditor"
+    :nothing_found => "the compared auditors found nothing on the shared pages"
+    :no_overlap => "no two of the compared auditors found the same defect on the shared pages"
+  }
+
+  section("Estimate", [paragraph("No total is offered, because {why}.")])
+}
+
+fn estimate_section(estimate: Estimate, overlap: Overlap) -> Text {
+  figures: List<List<Text>> = [
+    ["Distinct defects found", "{estimate.found}"],
+    ["Likely remaining", "{estimate.remaining}"],
+    ["Estimated total", "{estimate.total()}"],
+  ]
+
+  section("Estimate for the shared pages", [
+    grid(figures, 1),
+    other_pages_note(estimate),
+    estimator_table(overlap),
+  ])
+}
+
+fn other_pages_note(estimate: Estimate) -> Text {
+  elsewhere = estimate.found_on_site - estimate.found
+  if elsewhere == 0 { return "" }
+  paragraph(
+    "With the {elsewhere.with_noun("defect")} found only on pages left out, the total is "
+      + "{estimate.site_total()}. What remains on those pages isn't estimated."
+  )
+}
+
+fn estimator_table(overlap: Overlap) -> Text {
+  skill = if overlap.auditor_count() == 2 { "Chapman" } else { "Chao Mt" }
+  rows: List<List<Text>> = [
+    ["Estimator", "Missed", "Allows for"],
+    [skill, "{estimators.unequal_skill(overlap)}", "auditors of unequal skill (used above)"],
+    ["Chao Mh", "{estimators.unequal_difficulty(overlap)}", "defects of unequal difficulty"],
+    ["Jackknife", "{estimators.jackknife(overlap)}", "defects of unequal difficulty"],
+  ]
+
+  grid(rows, 1)
+}
