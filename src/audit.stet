@@ -35,3 +35,16 @@ pub fn Audit.defects(self) -> Set<Text> {
   for finding in @findings { defects.add(finding.defect) }
   defects
 }
+
+pub fn Audit.defects_on(self, pages: Set<Text>) -> Set<Text> {
+  claim every id: Text {
+    result.has(id) == any finding in @findings { finding.defect == id and pages.has(finding.page) }
+  }
+
+  var defects = Set<Text>()
+  for finding in @findings {
+    if pages.has(finding.page) { defects.add(finding.defect) }
+  }
+
+  defects
+}

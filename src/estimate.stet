@@ -5,9 +5,10 @@ import ./overlap { Overlap }
 import ./sample { Sample }
 
 pub data Estimate {
-  found: Size,          // Distinct defects found on the shared pages.
-  remaining: Size,      // Those there that nobody has found yet.
-  found_on_site: Size,  // Distinct defects found on any page.
+  found: Size,            // Distinct defects that anyone found on the shared pages.
+  found_by_others: Size,  // Those of them that only auditors outside the comparison found there.
+  remaining: Size,        // Defects on the shared pages that nobody has found yet.
+  found_on_site: Size,    // Distinct defects that anyone found on any page.
 }
 
 pub type NoEstimate = no_shared_pages | nothing_found | no_overlap
@@ -15,20 +16,25 @@ pub type NoEstimate = no_shared_pages | nothing_found | no_overlap
 pub fn Estimate.new(audit: Audit, sample: Sample) -> Estimate {
   // There's an estimate exactly when two auditors found the same defect.
   claim succeeds == any _, found_by in sample.finders { found_by.size >= 2 }
-  claim if succeeds {
-    result.found == sample.finders.size and result.total() >= result.found
-  }
 
+  // No total is below what was found, by the compared auditors or by anyone else.
+  claim if succeeds { result.total() >= sample.finders.size }
+  claim if succeeds { result.total() >= audit.defects_on(sample.pages).size }
   claim if succeeds { result.site_total() >= audit.defects().size }
 
   overlap = Overlap(sample)
   if not overlap.exists() { fail why_none(sample) }
-  Estimate {
-    found: overlap.found,
-    remaining: estimators.unequal_skill(overlap),
-    found_on_site: audit.defects().size,
-  }
+
+  // The estimator counts what the compared auditors missed, and others may have found some of that.
+  found = audit.defects_on(sample.pages).size
+  found_by_others = found - overlap.found
+  remaining = max(estimators.unequal_skill(overlap) - found_by_others, 0)
+  Estimate { found, found_by_others, remaining, found_on_site: audit.defects().size }
 }
+
+// Whether other auditors have found all that the compared ones are thought to have missed. The
+// total is then only a minimum, and a remainder of 0 doesn't mean that the pages are clean.
+pub fn Estimate.is_overtaken(self) -> Bool { @found_by_others > 0 and @remaining == 0 }
 
 pub fn Estimate.total(self) -> Int { @found + @remaining }
 

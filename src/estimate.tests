@@ -16,3 +16,14 @@ test "each reason for offering no total" {
   expect estimate_of(["ann /", "bob /"], []) fails :nothing_found
   expect estimate_of(["ann /", "bob /"], ["ann / d1", "ann / d1", "bob / d2"]) fails :no_overlap
 }
+
+test "what an auditor outside the comparison found isn't remaining, and is in the total" {
+  checked = ["ann /", "bob /", "cy / /b"]
+  findings: List<Str> = ["ann / both", "bob / both", "ann / a1", "ann / a2", "bob / b1", "bob / b2"]
+  lowered = estimate_of(checked, findings + ["cy / a1", "cy / c1", "cy /b c2"])
+  expect lowered == Estimate { found: 6, found_by_others: 1, remaining: 1, found_on_site: 7 }
+  expect not lowered.is_overtaken()
+
+  overtaken = estimate_of(checked, findings + ["cy / c1", "cy / c2", "cy / c3"])
+  expect overtaken.total() == 8 and overtaken.is_overtaken()
+}

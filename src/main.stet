@@ -2,6 +2,7 @@
 import cli
 import io
 import system
+import unicode
 import ./audit { Audit }
 import ./input
 import ./report
@@ -13,9 +14,10 @@ data Options {
   findings: cli.File,
   checked: cli.File,      // CSV of who checked which page: auditor, page
   duplicates: cli.File?,  // CSV of ids that name the same defect: defect, same_as
+  auditors: List<Text>,   // compare only the auditors named, in place of all of them
 }
 
-Options is cli.Cli { findings as "FINDINGS" }
+Options is cli.Cli { findings as "FINDINGS", auditors as "--auditor NAME" }
 
 type Failure { exit_code: u8, message: Text }
 
@@ -39,8 +41,15 @@ fn read_audit(options: Options) -> Audit {
   }
 }
 
-fn compared_auditors(audit: Audit) -> Set<Text> {
-  compared = Set.of(audit.checked.keys())
+fn find_auditor(auditors: [Text], name: Str) -> Text {
+  auditors.first_where(auditor => unicode.name_key(auditor) == unicode.name_key(name))
+    else fail Failure { exit_code: exit_cannot_start, message: "there's no auditor \"{name}\"" }
+}
+
+fn compared_auditors(audit: Audit, names: [Text]) -> Set<Text> {
+  everyone = audit.checked.keys()
+  chosen = names.map(name => find_auditor(everyone, name))
+  compared = Set.of(if chosen.is_empty() { everyone } else { chosen })
   if compared.size < 2 {
     fail Failure { exit_code: exit_bad_data, message: "a comparison needs at least two auditors" }
   }
@@ -50,7 +59,7 @@ fn compared_auditors(audit: Audit) -> Set<Text> {
 
 fn run(options: Options) {
   audit = read_audit(options)
-  text = report.write(audit, compared_auditors(audit))
+  text = report.write(audit, compared_auditors(audit, options.auditors))
   io.write_stdout(text) catch e {
     fail Failure { exit_code: exit_output_lost, message: "the report is incomplete: {e}" }
   }

@@ -54,3 +54,17 @@ test "mistakes get a message and an exit code" with scenarios {
     expect run_command("findings.csv").exit_code == 2
   })
 }
+
+test "leaving out an auditor brings back the pages that they skipped" with scenarios {
+  checked = "Ann,/\nAnn,/b\nBob,/\nBob,/b\nCy,/\n"
+  findings = "Ann,/b,d1\nBob,/b,d1\nCy,/,d2\n"
+  with_tool(() => {
+    expect says(run_on(checked, findings), "No total is offered")
+    pair = run_on(checked, findings, "--auditor ann --auditor Bob")
+    expect says(pair, "Estimated total 2 ") and says(pair, "the total is only a minimum")
+    expect run_on(checked, findings, "--auditor Ann --auditor Di")
+      == refusal(2, `there's no auditor "Di"`)
+    expect run_on(checked, findings, "--auditor Ann --auditor ann")
+      == refusal(1, "a comparison needs at least two auditors")
+  })
+}

@@ -81,9 +81,22 @@ fn estimate_section(estimate: Estimate, overlap: Overlap) -> Text {
 
   section("Estimate for the shared pages", [
     grid(figures, 1),
+    other_auditors_note(estimate),
     other_pages_note(estimate),
     estimator_table(overlap),
   ])
+}
+
+fn other_auditors_note(estimate: Estimate) -> Text {
+  if estimate.found_by_others == 0 { return "" }
+  effect = if estimate.is_overtaken() {
+    "That uses up the estimated remainder, so the total is only a minimum."
+  } else {
+    "The remainder has been lowered to match."
+  }
+
+  count = estimate.found_by_others.with_noun("defect")
+  paragraph("Those found include {count} that only auditors outside the comparison saw. {effect}")
 }
 
 fn other_pages_note(estimate: Estimate) -> Text {
