@@ -19,7 +19,7 @@ Overlap on the shared pages
 
 Estimate for the shared pages
   Distinct defects found  20
-  Likely remaining         5
+  Likely remaining         5  (95% range: about 1 to 20)
   Estimated total         25
 
   With the 2 defects found only on pages left out, the total is 27. What

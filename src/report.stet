@@ -3,6 +3,7 @@ import ./audit { Audit }
 import ./duplicates
 import ./estimate { Estimate, NoEstimate }
 import ./estimators
+import ./interval { Interval }
 import ./layout { grid, paragraph, section, stack }
 import ./overlap { Overlap, found_by_exactly, in_common }
 import ./sample { Sample }
@@ -75,7 +76,7 @@ fn no_estimate_section(reason: NoEstimate) -> Text {
 fn estimate_section(estimate: Estimate, overlap: Overlap) -> Text {
   figures: List<List<Text>> = [
     ["Distinct defects found", "{estimate.found}"],
-    ["Likely remaining", "{estimate.remaining}"],
+    ["Likely remaining", "{estimate.remaining}", range_remark(estimate, overlap)],
     ["Estimated total", "{estimate.total()}"],
   ]
 
@@ -85,6 +86,12 @@ fn estimate_section(estimate: Estimate, overlap: Overlap) -> Text {
     other_pages_note(estimate),
     estimator_table(overlap),
   ])
+}
+
+fn range_remark(estimate: Estimate, overlap: Overlap) -> Text {
+  if estimate.is_overtaken() { return "or more" }
+  range = Interval(estimate, overlap)
+  "(95% range: about {range.low} to {range.high})"
 }
 
 fn other_auditors_note(estimate: Estimate) -> Text {

@@ -1,0 +1,42 @@
+// An approximate 95% range for the remainder. It's the only calculation in floating point.
+import ./estimate { Estimate }
+import ./overlap { Overlap }
+
+const z_95 = 1.96
+
+pub data Interval { low: Size, high: Size }
+
+pub fn Interval.new(estimate: Estimate, overlap: Overlap) -> Interval {
+  missed = missed_interval(overlap)
+  Interval {
+    low: max(missed.low - estimate.found_by_others, 0),
+    high: max(missed.high - estimate.found_by_others, 0),
+  }
+}
+
+fn missed_interval(overlap: Overlap) -> Interval {
+  if overlap.alone.count(alone => alone > 0) >= 2 {
+    return log_normal(overlap.alone, overlap.twice)
+  }
+
+  // The estimate and its variance are both 0 here, which would claim certainty. So the top of the
+  // range is taken as if each auditor had one more lone find.
+  Interval { low: 0, high: log_normal(overlap.alone.map(alone => alone + 1), overlap.twice).high }
+}
+
+// Chao's log-normal interval around `estimators.unequal_skill`, rounded outward. The variance comes
+// from the delta method, with each count, and the number missed, taken as Poisson.
+fn log_normal(alone: [Int], twice: Int) -> Interval {
+  (counts, divisor) = (alone.map(count => F64(count)), F64(twice + 1))
+  once = counts.sum()
+  missed = counts.sum(count => count * (once - count)) / (2.0 * divisor)
+  variance = missed
+    + counts.sum(count => count * ((once - count) / divisor).powi(2))
+    + F64(twice) * (missed / divisor).powi(2)
+  factor = (z_95 * (1.0 + variance / missed.powi(2)).ln().sqrt()).exp()
+  Interval { low: to_size((missed / factor).floor()), high: to_size((missed * factor).ceil()) }
+}
+
+fn to_size(bound: F64) -> Size {
+  bound.to_int() else panic("a positive estimate has finite bounds")
+}

@@ -1,0 +1,56 @@
+import random
+import ./audit { Audit, Finding }
+import ./estimators
+import ./helpers { names, overlap_of }
+import ./sample { Sample }
+
+test "a range worked out by hand" {
+  // The estimate is 5.5, its variance 19.3, and so the factor is 3.97.
+  expect missed_interval(overlap_of([6, 4, 2], twice: 7)) == Interval { low: 1, high: 22 }
+}
+
+test "the range holds the estimate, and never claims that nothing can remain" (
+  alone: [u16; 3],
+  twice: u16,
+) {
+  overlap = overlap_of([alone[0], alone[1], alone[2]], twice)
+  range = missed_interval(overlap)
+  expect range.low <= estimators.unequal_skill(overlap) <= range.high and range.high > 0
+}
+
+// An audit of one page, where each auditor has their own chance of finding each defect.
+fn simulated_audit(edit rng: random.Rng, defect_count: Int, skills: [F64]) -> Audit {
+  var audit = Audit { checked: Map(), findings: [] }
+  for auditor, skill in skills {
+    audit.checked["{auditor}"] = names("/")
+    for id in 0..defect_count {
+      if rng.chance(skill) {
+        audit.findings.push(Finding {
+          auditor: "{auditor}",
+          page: "/",
+          defect: "{id}",
+          category: none,
+        })
+      }
+    }
+  }
+
+  audit
+}
+
+test "on sites with 100 planted defects, totals average 97 to 103, and 9 in 10 ranges are right" {
+  teams: List<List<F64>> = [[0.5, 0.5], [0.8, 0.3], [0.7, 0.5, 0.2], [0.1, 0.2, 0.3, 0.4, 0.5]]
+  skills = teams[each(0..4)]
+  var rng = random.new(1), sum_of_totals = 0, right_ranges = 0
+  for _ in 0..300 {
+    audit = simulated_audit(edit rng, 100, skills)
+    sample = Sample(audit, Set.of(audit.checked.keys()))
+    estimate = Estimate(audit, sample)
+    range = Interval(estimate, Overlap(sample))
+    sum_of_totals += estimate.total()
+    if range.low <= 100 - estimate.found <= range.high { right_ranges += 1 }
+  }
+
+  expect 97 * 300 <= sum_of_totals <= 103 * 300
+  expect right_ranges >= 270
+}
