@@ -29,3 +29,12 @@ Estimate for the shared pages
   Chao Mt         5  auditors of unequal skill (used above)
   Chao Mh         5  defects of unequal difficulty
   Jackknife       7  defects of unequal difficulty
+
+Likely remainder by category
+  Category  Found  Once  Twice  Remaining
+  contrast      3     1      1          0
+  forms         6     3      3          0
+  images        3     0      2          0
+  keyboard      8     7      1          5
+
+  Shares are rounded, so a 0 doesn't mean that a category is clear.

@@ -1,5 +1,6 @@
 // Words the report for the client.
 import ./audit { Audit }
+import ./categories { Category, share_remainder }
 import ./duplicates
 import ./estimate { Estimate, NoEstimate }
 import ./estimators
@@ -12,12 +13,17 @@ pub fn write(submitted: Audit, compared: Set<Text>) -> Text {
   audit = duplicates.merge(submitted)
   sample = Sample(audit, compared)
   overlap = Overlap(sample)
-  findings = [scope_section(audit, sample), overlap_section(sample, overlap)]
+  evidence: List<Text> = [scope_section(audit, sample), overlap_section(sample, overlap)]
   estimate = Estimate(audit, sample) catch reason {
-    return stack(findings + [no_estimate_section(reason)])
+    return stack(evidence + [no_estimate_section(reason)])
   }
 
-  stack(findings + [estimate_section(estimate, overlap)])
+  conclusions = [
+    estimate_section(estimate, overlap),
+    category_section(estimate, categories.tabulate(audit, sample)),
+  ]
+
+  stack(evidence + conclusions)
 }
 
 fn scope_section(audit: Audit, sample: Sample) -> Text {
@@ -125,4 +131,18 @@ fn estimator_table(overlap: Overlap) -> Text {
   ]
 
   grid(rows, 1)
+}
+
+fn category_section(estimate: Estimate, listed: [Category]) -> Text {
+  shares = share_remainder(estimate.remaining, listed)
+  var rows: List<List<Text>> = [["Category", "Found", "Once", "Twice", "Remaining"]]
+  for at, category in listed {
+    counts = [category.found, category.once, category.twice, shares[at]]
+    var row: List<Text> = [category.name] + counts.map(count => "{count}")
+    if not category.has_overlap { row.push("(a guess: no overlap)") }
+    rows.push(row)
+  }
+
+  caution = paragraph("Shares are rounded, so a 0 doesn't mean that a category is clear.")
+  section("Likely remainder by category", [grid(rows, 4), if shares.has(0) { caution } else { "" }])
 }

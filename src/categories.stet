@@ -1,0 +1,72 @@
+// Shares the remainder among the categories. Most categories are too small to estimate alone, and
+// separate estimates wouldn't add up to the overall one.
+import unicode
+import ./audit { Audit }
+import ./sample { Sample }
+
+const uncategorized = "(no category)"
+
+pub data Category {
+  name: Text,
+  found: Size = 0,  // Distinct defects that anyone found on the shared pages.
+  once: Size = 0,   // Those that exactly one compared auditor found.
+  twice: Size = 0,  // Those that exactly two found.
+  has_overlap: Bool = false,
+}
+
+// For each defect that has a category, the auditors who chose each one.
+pub fn votes(audit: Audit) -> Map<Text, Map<Text, Set<Text>>> {
+  var by_defect = Map<Text, Map<Text, Set<Text>>>()
+  for finding in audit.findings {
+    category = finding.category else continue
+    by_defect
+      .get_or_insert(finding.defect, Map())
+      .get_or_insert(category, Set())
+      .add(finding.auditor)
+  }
+
+  by_defect
+}
+
+// The category that the most auditors chose. A tie goes to the first in the alphabet.
+pub fn winner(voters: Map<Text, Set<Text>>) -> Text {
+  voters.keys().min_by(name => (-voters[name].size, unicode.name_key(name)))
+    else panic("a defect is only listed once it has a vote")
+}
+
+// The categories of the defects on the shared pages, in alphabetical order.
+pub fn tabulate(audit: Audit, sample: Sample) -> List<Category> {
+  by_defect = votes(audit)
+  var by_name = Map<Text, Category>()
+  for defect in audit.defects_on(sample.pages) {
+    name: Text = if by_defect.get(defect) is some(voters) { winner(voters) } else { uncategorized }
+    finder_count = sample.finders.get(defect)?.size else 0
+    edit category = by_name.get_or_insert(name, Category { name })
+    category.found += 1
+    if finder_count == 1 { category.once += 1 }
+    if finder_count == 2 { category.twice += 1 }
+    if finder_count >= 2 { category.has_overlap = true }
+  }
+
+  by_name.values().sorted_by(category => unicode.name_key(category.name))
+}
+
+type Whole = Decimal(0)
+
+// Returns each category's share, in whole defects.
+pub fn share_remainder(remaining: Size, categories: [Category]) -> List<Int> {
+  require remaining == 0 or categories.any(category => category.once > 0)
+
+  claim result.size == categories.size and result.sum() == remaining
+  claim every share in result { share >= 0 }
+
+  if remaining == 0 { return List.filled(categories.size, 0) }
+  shares = Whole.units(remaining).split_by_weights(categories.map(category => weight(category)))
+    else panic("a category with a lone find has a positive weight")
+  shares.map(share => share.units)
+}
+
+// Chao's ratio, in thousandths, so that a category where the auditors seldom agree gets more.
+fn weight(category: Category) -> Int {
+  (1000 * category.once * category.once).ceil_div(category.twice + 1)
+}

@@ -1,0 +1,35 @@
+import ./helpers { audit_of, names }
+
+fn categories_of(findings: [Str]) -> List<Category> {
+  audit = audit_of(["ann / /b", "bob /", "cy /"], findings)
+  tabulate(audit, Sample(audit, names("ann bob cy")))
+}
+
+fn category_of(findings: [Str]) -> Text { categories_of(findings)[0].name }
+
+test "each category's defects on the shared pages are counted" {
+  findings = ["ann / d1 keys", "bob / d1 keys", "cy / d2 keys", "cy / d3 forms", "ann /b d4 video"]
+  expect categories_of(findings) == [
+    Category { name: "forms", found: 1, once: 1 },
+    Category { name: "keys", found: 2, once: 1, twice: 1, has_overlap: true },
+  ]
+}
+
+test "most auditors decide a category, and repeating a report adds no vote" {
+  expect category_of(["ann / d a", "ann / d a", "ann / d a", "bob / d b", "cy / d b"]) == "b"
+  expect category_of(["ann / d B", "bob / d a"]) == "a"
+  expect category_of(["ann / d", "bob / d", "cy / d c"]) == "c"
+  expect category_of(["ann / d"]) == "(no category)"
+}
+
+test "more of the remainder goes where the auditors agree less" {
+  categories = [
+    Category { name: "hard", once: 4, twice: 1 },
+    Category { name: "easy", once: 4, twice: 7 },
+    Category { name: "done", twice: 9 },
+  ]
+
+  expect share_remainder(10, categories) == [8, 2, 0]
+  expect share_remainder(1, categories) == [1, 0, 0]
+  expect share_remainder(0, categories[2..]) == [0]
+}
