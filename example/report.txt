@@ -38,3 +38,10 @@ Likely remainder by category
   keyboard      8     7      1          5
 
   Shares are rounded, so a 0 doesn't mean that a category is clear.
+
+Advice
+  Another review is worthwhile.
+
+  One more auditor like these should find about 2.1 new defects on the shared
+  pages, or 3.0 at the top of the range. A review counts as worthwhile if it
+  finds at least 1.

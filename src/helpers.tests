@@ -23,5 +23,5 @@ pub fn audit_of(checked: [Str], findings: [Str]) -> Audit {
 }
 
 pub fn overlap_of(alone: [Size], twice: Size) -> Overlap {
-  Overlap { found: alone.sum() + twice, once: alone.sum(), twice, alone }
+  Overlap { found: alone.sum() + twice, once: alone.sum(), twice, recaptures: twice, alone }
 }

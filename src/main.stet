@@ -3,6 +3,7 @@ import cli
 import io
 import system
 import unicode
+import ./advice { Threshold }
 import ./audit { Audit }
 import ./input
 import ./report
@@ -15,6 +16,7 @@ data Options {
   checked: cli.File,      // CSV of who checked which page: auditor, page
   duplicates: cli.File?,  // CSV of ids that name the same defect: defect, same_as
   auditors: List<Text>,   // compare only the auditors named, in place of all of them
+  worth: Threshold = 1,   // new defects that make another review worthwhile
 }
 
 Options is cli.Cli { findings as "FINDINGS", auditors as "--auditor NAME" }
@@ -59,7 +61,7 @@ fn compared_auditors(audit: Audit, names: [Text]) -> Set<Text> {
 
 fn run(options: Options) {
   audit = read_audit(options)
-  text = report.write(audit, compared_auditors(audit, options.auditors))
+  text = report.write(audit, compared_auditors(audit, options.auditors), options.worth)
   io.write_stdout(text) catch e {
     fail Failure { exit_code: exit_output_lost, message: "the report is incomplete: {e}" }
   }

@@ -32,6 +32,7 @@ test "without overlap, the report says why there's no total" with scenarios {
     outcome = run_on(checked, findings)
     expect says(outcome, "No total is offered, because {why}")
     expect outcome.stdout.count("total") == 1
+    expect says(outcome, "Another review may be worthwhile.")
   })
 }
 
@@ -66,5 +67,16 @@ test "leaving out an auditor brings back the pages that they skipped" with scena
       == refusal(2, `there's no auditor "Di"`)
     expect run_on(checked, findings, "--auditor Ann --auditor ann")
       == refusal(1, "a comparison needs at least two auditors")
+  })
+}
+
+test "--worth sets how many new defects a review has to find" with scenarios {
+  var findings = ""
+  for id in 0..19 { findings += "Ann,/,{id}\nBob,/,{id + 10}\n" }
+  with_tool(() => {
+    expect says(run_on(two_auditors, findings), "Another review is worthwhile")
+    expect says(run_on(two_auditors, findings, "--worth 6"), "Another review may be worthwhile")
+    expect says(run_on(two_auditors, findings, "--worth 10"), "Another review is not worthwhile")
+    expect run_on(two_auditors, findings, "--worth 0").exit_code == 2
   })
 }

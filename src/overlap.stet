@@ -6,6 +6,7 @@ pub data Overlap {
   found: Size,        // Distinct defects.
   once: Size,         // Those that exactly one auditor found.
   twice: Size,        // Those that exactly two found.
+  recaptures: Size,   // Finds of a defect that another auditor had already found.
   alone: List<Size>,  // For each auditor, those that nobody else found.
 } where alone.size >= 2
 
@@ -23,12 +24,16 @@ pub fn Overlap.new(sample: Sample) -> Overlap {
     found: sample.finders.size,
     once: found_by_exactly(sample, 1),
     twice: found_by_exactly(sample, 2),
+    recaptures: sample.finders.map((_, found_by) => found_by.size - 1).sum(),
     alone: sample.auditors.map(auditor => alone.get(auditor) else 0),
   }
 }
 
 // Whether any defect was found by more than one auditor.
 pub fn Overlap.exists(self) -> Bool { @found > @once }
+
+// With fewer than 7 recaptures, estimates tend to run low (Robson and Regier's rule, 1964).
+pub fn Overlap.is_thin(self) -> Bool { @recaptures < 7 }
 
 pub fn Overlap.auditor_count(self) -> Size { @alone.size }
 

@@ -10,7 +10,7 @@ test "defects are counted by how many found them, and by pair" {
     "bob / b1",
   ])
 
-  expect Overlap(sample) == Overlap { found: 5, once: 3, twice: 1, alone: [2, 1, 0] }
+  expect Overlap(sample) == Overlap { found: 5, once: 3, twice: 1, recaptures: 3, alone: [2, 1, 0] }
   expect in_common(sample) == [[4, 1, 2], [1, 2, 1], [2, 1, 2]]
 }
 

@@ -1,4 +1,5 @@
 // Words the report for the client.
+import ./advice { Threshold, Yield, verdict }
 import ./audit { Audit }
 import ./categories { Category, share_remainder }
 import ./duplicates
@@ -9,18 +10,19 @@ import ./layout { grid, paragraph, section, stack }
 import ./overlap { Overlap, found_by_exactly, in_common }
 import ./sample { Sample }
 
-pub fn write(submitted: Audit, compared: Set<Text>) -> Text {
+pub fn write(submitted: Audit, compared: Set<Text>, worth: Threshold) -> Text {
   audit = duplicates.merge(submitted)
   sample = Sample(audit, compared)
   overlap = Overlap(sample)
   evidence: List<Text> = [scope_section(audit, sample), overlap_section(sample, overlap)]
   estimate = Estimate(audit, sample) catch reason {
-    return stack(evidence + [no_estimate_section(reason)])
+    return stack(evidence + no_estimate_sections(reason))
   }
 
   conclusions = [
     estimate_section(estimate, overlap),
     category_section(estimate, categories.tabulate(audit, sample)),
+    advice_section(estimate, overlap, worth),
   ]
 
   stack(evidence + conclusions)
@@ -69,14 +71,26 @@ fn auditor_table(sample: Sample, overlap: Overlap) -> Text {
   grid(rows, sample.auditors.size + 2)
 }
 
-fn no_estimate_section(reason: NoEstimate) -> Text {
-  why = match reason {
-    :no_shared_pages => "no page was checked by every compared auditor"
-    :nothing_found => "the compared auditors found nothing on the shared pages"
-    :no_overlap => "no two of the compared auditors found the same defect on the shared pages"
+fn no_estimate_sections(reason: NoEstimate) -> List<Text> {
+  (why, next_step) = match reason {
+    :no_shared_pages => (
+      "no page was checked by every compared auditor",
+      "Have the auditors check the same pages, or compare fewer of them with --auditor.",
+    )
+    :nothing_found => (
+      "the compared auditors found nothing on the shared pages",
+      "The pages may be clear, or the auditors may share a blind spot.",
+    )
+    :no_overlap => (
+      "no two of the compared auditors found the same defect on the shared pages",
+      "Check for undeclared duplicates. If there are none, many defects may remain, so review again.",
+    )
   }
 
-  section("Estimate", [paragraph("No total is offered, because {why}.")])
+  [
+    section("Estimate", [paragraph("No total is offered, because {why}.")]),
+    section("Advice", [paragraph("Another review may be worthwhile. {next_step}")]),
+  ]
 }
 
 fn estimate_section(estimate: Estimate, overlap: Overlap) -> Text {
@@ -88,6 +102,7 @@ fn estimate_section(estimate: Estimate, overlap: Overlap) -> Text {
 
   section("Estimate for the shared pages", [
     grid(figures, 1),
+    thin_overlap_note(overlap),
     other_auditors_note(estimate),
     other_pages_note(estimate),
     estimator_table(overlap),
@@ -98,6 +113,11 @@ fn range_remark(estimate: Estimate, overlap: Overlap) -> Text {
   if estimate.is_overtaken() { return "or more" }
   range = Interval(estimate, overlap)
   "(95% range: about {range.low} to {range.high})"
+}
+
+fn thin_overlap_note(overlap: Overlap) -> Text {
+  if not overlap.is_thin() { return "" }
+  paragraph("The overlap is thin, so these figures are rough and probably too low.")
 }
 
 fn other_auditors_note(estimate: Estimate) -> Text {
@@ -145,4 +165,23 @@ fn category_section(estimate: Estimate, listed: [Category]) -> Text {
 
   caution = paragraph("Shares are rounded, so a 0 doesn't mean that a category is clear.")
   section("Likely remainder by category", [grid(rows, 4), if shares.has(0) { caution } else { "" }])
+}
+
+fn advice_section(estimate: Estimate, overlap: Overlap, worth: Threshold) -> Text {
+  range = Interval(estimate, overlap)
+  conclusion = match verdict(estimate, range, overlap, worth) {
+    :worthwhile => "is worthwhile."
+    :not_worthwhile => "is not worthwhile, unless it uses a different method."
+    :unclear(:overtaken) => "may be worthwhile. Compare all of the auditors to find out."
+    :unclear(:thin_overlap) => "may be worthwhile. The overlap is too thin to rule it out."
+    :unclear(:wide_range) => "may be worthwhile, if the remainder is toward the top of its range."
+  }
+
+  forecast = "One more auditor like these should find about {Yield(overlap, estimate.remaining)} "
+    + "new defects on the shared pages, or {Yield(overlap, range.high)} at the top of the range. "
+    + "A review counts as worthwhile if it finds at least {worth}."
+  section("Advice", [
+    paragraph("Another review {conclusion}"),
+    if estimate.is_overtaken() { "" } else { paragraph(forecast) },
+  ])
 }

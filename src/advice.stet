@@ -1,0 +1,57 @@
+// Decides whether another review of the shared pages is worthwhile.
+import ./estimate { Estimate }
+import ./interval { Interval }
+import ./overlap { Overlap }
+
+// How many new defects a review has to find to be worth its cost.
+pub type Threshold = Int where it >= 1, "must be at least 1"
+
+pub type Verdict = worthwhile | unclear(Doubt) | not_worthwhile
+pub type Doubt = overtaken | thin_overlap | wide_range
+
+pub fn verdict(estimate: Estimate, range: Interval, overlap: Overlap, worth: Threshold) -> Verdict {
+  claim (result is :worthwhile) == reaches(overlap, estimate.remaining, worth)
+
+  // Nobody is told to pay for more defects than are thought to remain.
+  claim if result is :worthwhile { estimate.remaining >= worth }
+
+  // A client is told to stop exactly when the evidence is sound, and a review wouldn't pay even at
+  // the top of the range.
+  claim (result is :not_worthwhile)
+    == (overlap.recaptures >= 7
+      and not estimate.is_overtaken()
+      and not reaches(overlap, estimate.remaining, worth)
+      and not reaches(overlap, range.high, worth))
+
+  if Yield(overlap, estimate.remaining).whole() >= worth { return :worthwhile }
+  if estimate.is_overtaken() { return :unclear(:overtaken) }
+  if overlap.is_thin() { return :unclear(:thin_overlap) }
+  if Yield(overlap, range.high).whole() >= worth { :unclear(:wide_range) } else { :not_worthwhile }
+}
+
+// The new defects that one more auditor of average skill should find. It's rounded down, so that
+// the figure shown never reaches a threshold that the exact one misses.
+pub type Yield { tenths: Size }
+
+// This is Chao, Colwell, Lin and Gotelli's (2009) extrapolation, for one more sample.
+pub fn Yield.new(overlap: Overlap, remaining: Size) -> Yield {
+  claim every worth: Threshold {
+    (result.whole() >= worth) == reaches(overlap, remaining, worth)
+  }
+
+  if remaining == 0 { return Yield { tenths: 0 } }
+  divisor = overlap.auditor_count() * remaining + overlap.once
+  Yield { tenths: 10 * remaining * overlap.once / divisor }
+}
+
+fn Yield.whole(self) -> Size { @tenths / 10 }
+
+pub Yield is Shown {
+  fn text(self) -> Text { "{@whole()}.{@tenths % 10}" }
+}
+
+// Whether remaining * once / (auditors * remaining + once) is at least `worth`.
+spec fn reaches(overlap: Overlap, remaining: Int, worth: Int) -> Bool {
+  remaining > 0
+    and remaining * overlap.once >= worth * (overlap.alone.size * remaining + overlap.once)
+}
