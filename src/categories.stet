@@ -14,10 +14,11 @@ pub data Category {
   has_overlap: Bool = false,
 }
 
-// For each defect that has a category, the auditors who chose each one.
-pub fn votes(audit: Audit) -> Map<Text, Map<Text, Set<Text>>> {
+// For each defect that was given a category on these pages, the auditors who chose each one.
+pub fn votes(audit: Audit, pages: Set<Text>) -> Map<Text, Map<Text, Set<Text>>> {
   var by_defect = Map<Text, Map<Text, Set<Text>>>()
   for finding in audit.findings {
+    if not pages.has(finding.page) { continue }
     category = finding.category else continue
     by_defect
       .get_or_insert(finding.defect, Map())
@@ -36,7 +37,7 @@ pub fn winner(voters: Map<Text, Set<Text>>) -> Text {
 
 // The categories of the defects on the shared pages, in alphabetical order.
 pub fn tabulate(audit: Audit, sample: Sample) -> List<Category> {
-  by_defect = votes(audit)
+  by_defect = votes(audit, sample.pages)
   var by_name = Map<Text, Category>()
   for defect in audit.defects_on(sample.pages) {
     name: Text = if by_defect.get(defect) is some(voters) { winner(voters) } else { uncategorized }

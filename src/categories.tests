@@ -33,3 +33,7 @@ test "more of the remainder goes where the auditors agree less" {
   expect share_remainder(1, categories) == [1, 0, 0]
   expect share_remainder(0, categories[2..]) == [0]
 }
+
+test "a report on a page that's left out doesn't move a defect to another category" {
+  expect category_of(["bob / d keys", "ann /b d forms"]) == "keys"
+}
