@@ -80,3 +80,13 @@ test "--worth sets how many new defects a review has to find" with scenarios {
     expect run_on(two_auditors, findings, "--worth 0").exit_code == 2
   })
 }
+
+test "a reused id gets a warning, and a declared duplicate doesn't" with scenarios {
+  checked = "Ann,/a\nAnn,/b\nBob,/a\nBob,/b\n"
+  with_tool(() => {
+    expect says(run_on(checked, "Ann,/a,1\nBob,/b,1\n"), `Check the input "1" counts as one defect`)
+    write_file("same.csv", "defect,same_as\n2,1\n")
+    declared = run_on(checked, "Ann,/a,1\nBob,/b,2\n", "--duplicates same.csv")
+    expect says(declared, "Estimated total 1 ") and not says(declared, "Check the input")
+  })
+}

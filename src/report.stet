@@ -9,12 +9,17 @@ import ./interval { Interval }
 import ./layout { grid, paragraph, section, stack }
 import ./overlap { Overlap, found_by_exactly, in_common }
 import ./sample { Sample }
+import ./warnings
 
 pub fn write(submitted: Audit, compared: Set<Text>, worth: Threshold) -> Text {
   audit = duplicates.merge(submitted)
   sample = Sample(audit, compared)
   overlap = Overlap(sample)
-  evidence: List<Text> = [scope_section(audit, sample), overlap_section(sample, overlap)]
+  evidence: List<Text> = [
+    scope_section(audit, sample),
+    warning_section(submitted, audit, sample),
+    overlap_section(sample, overlap),
+  ]
   estimate = Estimate(audit, sample) catch reason {
     return stack(evidence + no_estimate_sections(reason))
   }
@@ -43,6 +48,13 @@ fn scope_section(audit: Audit, sample: Sample) -> Text {
   ]
 
   section("Scope", [grid(summary, 0), if left_out.size > 1 { grid(left_out, 0) } else { "" }])
+}
+
+fn warning_section(submitted: Audit, merged: Audit, sample: Sample) -> Text {
+  messages = warnings.unlisted_pages(submitted)
+    + warnings.reused_ids(submitted)
+    + warnings.disputed_categories(merged, sample.pages)
+  section("Check the input", messages.map(message => paragraph(message)))
 }
 
 fn overlap_section(sample: Sample, overlap: Overlap) -> Text {
