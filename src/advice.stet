@@ -40,8 +40,8 @@ pub fn Yield.new(overlap: Overlap, remaining: Size) -> Yield {
   }
 
   if remaining == 0 { return Yield { tenths: 0 } }
-  divisor = overlap.auditor_count() * remaining + overlap.once
-  Yield { tenths: 10 * remaining * overlap.once / divisor }
+  divisor = i128(remaining) * overlap.auditor_count() + overlap.once
+  Yield { tenths: Int(10 * i128(remaining) * overlap.once / divisor) }
 }
 
 fn Yield.whole(self) -> Size { @tenths / 10 }

@@ -29,3 +29,8 @@ test "full agreement ends the reviews, unless it rests on too little or others f
 test "a weak auditor who adds nothing to an expert's list doesn't end the reviews" {
   expect verdict_for(overlap_of([22, 0], twice: 8), 0, worth: 1) == :unclear(:wide_range)
 }
+
+test "millions of lone finds with one in common don't overflow" {
+  overlap = overlap_of([2_500_000, 2_500_000], twice: 1)
+  expect verdict_for(overlap, 3_125_000_000_000, worth: 1) == :worthwhile
+}
