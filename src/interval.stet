@@ -25,14 +25,15 @@ fn missed_interval(overlap: Overlap) -> Interval {
 }
 
 // Chao's log-normal interval around `estimators.unequal_skill`, rounded outward. The variance comes
-// from the delta method, with each count, and the number missed, taken as Poisson.
+// from the delta method, with each count, and the number missed, taken as Poisson. Its last term is
+// Seber's (1970) instead, which doesn't vanish when no defect was found exactly twice.
 fn log_normal(alone: [Int], twice: Int) -> Interval {
   (counts, divisor) = (alone.map(count => F64(count)), F64(twice + 1))
   once = counts.sum()
   missed = counts.sum(count => count * (once - count)) / (2.0 * divisor)
   variance = missed
     + counts.sum(count => count * ((once - count) / divisor).powi(2))
-    + F64(twice) * (missed / divisor).powi(2)
+    + missed.powi(2) / (divisor + 1.0)
   factor = (z_95 * (1.0 + variance / missed.powi(2)).ln().sqrt()).exp()
   Interval { low: to_size((missed / factor).floor()), high: to_size((missed * factor).ceil()) }
 }

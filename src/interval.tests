@@ -5,8 +5,13 @@ import ./helpers { names, overlap_of }
 import ./sample { Sample }
 
 test "a range worked out by hand" {
-  // The estimate is 5.5, its variance 19.3, and so the factor is 3.97.
+  // The estimate is 5.5, its variance 19.4, and so the factor is 3.97.
   expect missed_interval(overlap_of([6, 4, 2], twice: 7)) == Interval { low: 1, high: 22 }
+}
+
+test "the range stays wide when no defect was found exactly twice" {
+  range = missed_interval(overlap_of([100, 100, 100], twice: 0))  // The estimate is 30,000.
+  expect range.low < 10_000 and range.high > 90_000
 }
 
 test "the range holds the estimate, and never claims that nothing can remain" (
