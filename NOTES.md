@@ -16,3 +16,23 @@
 4. With no overlap at all, no total is offered.
 5. The remainders by category add up to the overall remainder.
 6. A client is never told to stop reviewing when the findings give no estimate.
+
+## Other rules
+- Auditors, defect ids, categories and column names ignore case, and the first spelling is shown.
+  Pages have to match exactly. Spaces around any cell, and blank rows, are ignored.
+- A finding by an auditor who isn't in the checked file is refused, as is a duplicate with an id that
+  nobody reported.
+- A finding doesn't imply that its page was checked. One on a page that its auditor didn't list gets
+  a warning.
+- Duplicates chain: if A is B and B is C, all three are one defect.
+- An id that several auditors use, no two of them on the same page, is one defect, and gets a warning.
+- A defect's category is the one that most auditors gave it on the shared pages, or on a tie the first
+  in the alphabet. A dispute gets a warning.
+- What only auditors outside the comparison found on the shared pages counts as found, and comes off
+  the remainder. If that uses it up, the total is called a minimum and has no range.
+- Estimates are rounded to whole defects, with a half rounded up. A review's yield is rounded down to
+  a tenth.
+- The overlap is thin if there are fewer than 7 finds of a defect that another auditor already found.
+- A review "is worthwhile" if its yield reaches `--worth`. It "is not worthwhile" if it falls short even
+  at the top of the range, the overlap isn't thin and the total isn't just a minimum. In every other
+  case, including when there's no total, it "may be worthwhile".
