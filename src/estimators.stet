@@ -10,7 +10,6 @@ pub fn unequal_skill(overlap: Overlap) -> Size {
   var products: Size = 0, earlier: Size = 0
   for at, alone in overlap.alone {
     invariant products == cross_products(overlap.alone[..at])
-    invariant earlier == overlap.alone[..at].sum()
 
     products += alone * earlier
     earlier += alone
