@@ -51,8 +51,8 @@ Undeclared duplicates make it run high.
 
 Proved, for every call that returns:
 - Findings that were declared duplicates get the same id, and merging changes nothing else in a finding.
-- An auditor counts once as a defect's finder if they reported it, however often, on a page that every
-  compared auditor checked. Otherwise they don't count.
+- A compared auditor counts once as a defect's finder if they reported it, however often, on a page
+  that every compared auditor checked. Otherwise they don't count.
 - There's an estimate exactly when some defect has two or more finders.
 - The total for the shared pages is never below the distinct defects that anyone found there, and the
   total with the other pages is never below all the distinct defects found.

@@ -15,6 +15,7 @@ pub fn Sample.new(audit: Audit, auditors: Set<Text>) -> Sample {
   require auditors.size >= 2
 
   claim identical(result.auditors, auditors)
+  claim every page: Text { result.pages.has(page) == is_shared(audit, auditors, page) }
 
   // An auditor is among a defect's finders exactly when they reported it, however often, on a page
   // that every compared auditor checked.
