@@ -7,6 +7,10 @@ const z_95 = 1.96
 pub data Interval { low: Size, high: Size }
 
 pub fn Interval.new(estimate: Estimate, overlap: Overlap) -> Interval {
+  // Both ends come down by what auditors outside the comparison found, as the remainder does.
+  claim result.low == max(missed_interval(overlap).low - estimate.found_by_others, 0)
+  claim result.high == max(missed_interval(overlap).high - estimate.found_by_others, 0)
+
   missed = missed_interval(overlap)
   Interval {
     low: max(missed.low - estimate.found_by_others, 0),

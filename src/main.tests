@@ -70,9 +70,44 @@ test "leaving out an auditor brings back the pages that they skipped" with scena
   })
 }
 
+// Ann and Bob each find 10 defects alone and 9 in common, so they've missed 10, or 3 to 31.
+fn ten_missed() -> Text {
+  List.filled_by(19, id => "Ann,/,{id}\nBob,/,{id + 10}\n").join("")
+}
+
+// Compares those two, after Cy has found this many of the defects that they missed.
+fn run_with_outsider(new_defects: Size, options: Str = "") -> CommandResult {
+  outside = List.filled_by(new_defects, id => "Cy,/,c{id}\n").join("")
+  run_on("{two_auditors}Cy,/\n", ten_missed() + outside, "--auditor Ann --auditor Bob {options}")
+}
+
+test "the remainder and its range come down by what an outside auditor found" with scenarios {
+  (new_defects, remaining) = each(
+    (0, "10 (95% range: about 3 to 31)"),
+    (2, "8 (95% range: about 1 to 29)"),
+    (9, "1 (95% range: about 0 to 22)"),
+    (10, "0 or more"),
+  )
+
+  with_tool(() => {
+    expect says(run_with_outsider(new_defects), "Likely remaining {remaining} Estimated total 39 ")
+  })
+}
+
+test "the advice goes by the lowered range" with scenarios {
+  with_tool(() => {
+    open = run_with_outsider(0, "--worth 7")
+    expect says(open, "may be worthwhile, if the remainder is toward the top of its range.")
+    expect says(open, "about 5.0 new defects on the shared pages, or 7.5 at the top")
+
+    settled = run_with_outsider(9, "--worth 7")
+    expect says(settled, "Another review is not worthwhile")
+    expect says(settled, "about 0.9 new defects on the shared pages, or 6.8 at the top")
+  })
+}
+
 test "--worth sets how many new defects a review has to find" with scenarios {
-  var findings = ""
-  for id in 0..19 { findings += "Ann,/,{id}\nBob,/,{id + 10}\n" }
+  findings = ten_missed()
   with_tool(() => {
     expect says(run_on(two_auditors, findings), "Another review is worthwhile")
     expect says(run_on(two_auditors, findings, "--worth 6"), "Another review may be worthwhile")
