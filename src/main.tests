@@ -2,13 +2,19 @@
 import server/scenarios { CommandResult, run_command, write_file }
 
 const two_auditors = "Ann,/\nBob,/\n"
+const with_category = "auditor,page,defect,category"
 
 fn with_tool(scene: fn()) { scenarios.run(main, autostart: false, scene) }
 
 // Runs the command on these rows, below the usual headers.
-fn run_on(checked: Str, findings: Str, options: Str = "") -> CommandResult {
+fn run_on(
+  checked: Str,
+  findings: Str,
+  options: Str = "",
+  columns: Str = "auditor,page,defect",
+) -> CommandResult {
   write_file("checked.csv", "auditor,page\n{checked}")
-  write_file("findings.csv", "auditor,page,defect\n{findings}")
+  write_file("findings.csv", "{columns}\n{findings}")
   run_command("findings.csv --checked checked.csv {options}")
 }
 
@@ -123,5 +129,54 @@ test "a reused id gets a warning, and a declared duplicate doesn't" with scenari
     write_file("same.csv", "defect,same_as\n2,1\n")
     declared = run_on(checked, "Ann,/a,1\nBob,/b,2\n", "--duplicates same.csv")
     expect says(declared, "Estimated total 1 ") and not says(declared, "Check the input")
+  })
+}
+
+test "a finding on a page that its auditor didn't list gets a warning" with scenarios {
+  warning = `Check the input Bob has findings on "/b", but isn't listed as having checked it.`
+  findings = each("Bob,/b,d1\n", "Ann,/,d1\nBob,/,d1\nBob,/b,d2\n")  // Without and with a total.
+  with_tool(() => {
+    expect says(run_on(two_auditors, findings), warning)
+    listed = run_on("{two_auditors}Bob,/b\n", findings)
+    expect says(listed, "Page left out Not checked by /b Ann ")
+    expect not says(listed, "Check the input")
+  })
+}
+
+test "a dispute over a category gets a warning, even across duplicates" with scenarios {
+  checked = "{two_auditors}Bob,/b\n"
+  warning =
+    `Check the input "a" was given several categories (keys, forms), and counts under forms.`
+  with_tool(() => {
+    write_file("same.csv", "defect,same_as\nb,a\n")
+    findings = "Ann,/,a,keys\nBob,/,b,forms\n"
+    expect says(run_on(checked, findings, "--duplicates same.csv", with_category), warning)
+
+    // A page that's left out has no say.
+    elsewhere = run_on(checked, "Ann,/,a,keys\nBob,/,a,keys\nBob,/b,a,forms\n", "", with_category)
+    expect says(elsewhere, "Estimated total 1 ") and not says(elsewhere, "Check the input")
+  })
+}
+
+test "the figures carry a caution until there are 7 recaptures" with scenarios {
+  // Each of these is a recapture by Bob and another by Cy.
+  by_all = List.filled_by(3, id => "Ann,/,{id}\nBob,/,{id}\nCy,/,{id}\n").join("")
+  checked = "{two_auditors}Cy,/\n"
+  with_tool(() => {
+    six = run_on(checked, by_all)
+    expect says(six, "The overlap is thin, so these figures are rough and probably too low.")
+    expect says(six, "Another review may be worthwhile. The overlap is too thin to rule it out.")
+
+    seven = run_on(checked, "{by_all}Ann,/,last\nBob,/,last\n")
+    expect says(seven, "Estimated total 4 ") and not says(seven, " thin")
+  })
+}
+
+test "only a category without overlap is marked as a guess" with scenarios {
+  findings = "Ann,/,1,all\nBob,/,1,all\nCy,/,1,all\nAnn,/,2,pair\nBob,/,2,pair\n"
+    + "Ann,/,3,lone\nAnn,/,3,lone\nAnn,/,4,lone\nBob,/,5,lone\n"
+  with_tool(() => {
+    outcome = run_on("{two_auditors}Cy,/\n", findings, columns: with_category)
+    expect says(outcome, "all 1 0 0 0 lone 3 3 0 1 (a guess: no overlap) pair 1 0 1 0 Shares are")
   })
 }
