@@ -22,10 +22,63 @@ pub fn merge(audit: Audit) -> Audit {
     }
   }
 
+  // They end up with the same id exactly when a chain of declarations joins their ids.
+  claim every i, first in audit.findings {
+    every j, second in audit.findings {
+      (result.findings[i].defect == result.findings[j].defect)
+        == is_same_defect(audit.duplicates, first.defect, second.defect)
+    }
+  }
+
+  // Merging can't fake an overlap: ids that no declaration ties to the rest stay apart from them.
+  claim every ids: Set<Text> {
+    if is_closed(audit.duplicates, ids) {
+      every at, finding in audit.findings {
+        ids.has(result.findings[at].defect) == ids.has(finding.defect)
+      }
+    }
+  } by {
+    chains_stay_inside(audit.duplicates, ids)
+  }
+
   groups = Groups(audit.duplicates)
   findings =
     audit.findings.map(finding => Finding { ..finding, defect: groups.id_of(finding.defect) })
   Audit { checked: audit.checked, findings, duplicates: [] }
+}
+
+// Whether the ids are equal, or a chain of these declarations leads from one to the other.
+pub spec fn is_same_defect(duplicates: [Duplicate], first: Text, second: Text) -> Bool {
+  claim if first == second { result }
+
+  pair = duplicates.last() else return first == second
+  earlier = duplicates[..duplicates.size - 1]
+  is_same_defect(earlier, first, second)
+    or (is_same_defect(earlier, first, pair.defect)
+      and is_same_defect(earlier, second, pair.same_as))
+    or (is_same_defect(earlier, first, pair.same_as)
+      and is_same_defect(earlier, second, pair.defect))
+}
+
+// Whether no declaration pairs one of these ids with an id that isn't among them.
+spec fn is_closed(duplicates: [Duplicate], ids: Set<Text>) -> Bool {
+  every pair in duplicates { ids.has(pair.defect) == ids.has(pair.same_as) }
+}
+
+proof fn pairs_are_same(duplicates: [Duplicate]) {
+  claim every pair in duplicates { is_same_defect(duplicates, pair.defect, pair.same_as) }
+
+  if not duplicates.is_empty() { pairs_are_same(duplicates[..duplicates.size - 1]) }
+}
+
+proof fn chains_stay_inside(duplicates: [Duplicate], ids: Set<Text>) {
+  require is_closed(duplicates, ids)
+
+  claim every first: Text, second: Text {
+    if is_same_defect(duplicates, first, second) { ids.has(first) == ids.has(second) }
+  }
+
+  if not duplicates.is_empty() { chains_stay_inside(duplicates[..duplicates.size - 1], ids) }
 }
 
 // `leaders[i]` is the position of the id that stands for the group of the id at position i.
@@ -35,13 +88,26 @@ type Groups { ids: Set<Text>, leaders: List<Size> }
 
 fn Groups.new(duplicates: [Duplicate]) -> Groups {
   claim every pair in duplicates { result.id_of(pair.defect) == result.id_of(pair.same_as) }
+  claim every id: Text { is_same_defect(duplicates, id, result.id_of(id)) }
+  claim every first: Text, second: Text {
+    (result.id_of(first) == result.id_of(second)) == is_same_defect(duplicates, first, second)
+  }
 
   ids = Set.of(duplicates.map(pair => pair.same_as) + duplicates.map(pair => pair.defect))
   var links = graph.UnionFind()
-  for pair in duplicates {
+  for at, pair in duplicates {
+    invariant every first: Text, second: Text {
+      is_same_defect(duplicates[..at], first, second)
+        == (first == second
+          or (ids.position(first) is some(i)
+            and ids.position(second) is some(j)
+            and links.smallest_in_set(i) == links.smallest_in_set(j)))
+    }
+
     _ = links.union(position(ids, pair.defect), position(ids, pair.same_as))
   }
 
+  proof pairs_are_same(duplicates)
   Groups { leaders: links.labels(ids.size), ids }
 }
 
