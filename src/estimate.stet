@@ -22,6 +22,17 @@ pub fn Estimate.new(audit: Audit, sample: Sample) -> Estimate {
   claim if succeeds { result.total() >= audit.defects_on(sample.pages).size }
   claim if succeeds { result.site_total() >= audit.defects().size }
 
+  claim if succeeds {
+    result.found == audit.defects_on(sample.pages).size
+      and result.found_by_others == result.found - sample.finders.size
+      and result.found_on_site == audit.defects().size
+  }
+
+  // The remainder is the main estimator's answer, less what others have already found.
+  claim if succeeds {
+    result.remaining == max(estimators.unequal_skill(Overlap(sample)) - result.found_by_others, 0)
+  }
+
   overlap = Overlap(sample)
   if not overlap.exists() { fail why_none(sample) }
 

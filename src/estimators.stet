@@ -20,12 +20,20 @@ pub fn unequal_skill(overlap: Overlap) -> Size {
 
 // Chao's (1987) bias-corrected estimator for model Mh, in which some defects are harder to find.
 pub fn unequal_difficulty(overlap: Overlap) -> Size {
+  claim is_nearest(
+    result,
+    (overlap.alone.size - 1) * overlap.once * (overlap.once - 1),
+    2 * overlap.alone.size * (overlap.twice + 1),
+  )
+
   auditors = overlap.auditor_count()
   nearest((auditors - 1) * overlap.once * (overlap.once - 1), auditors * 2 * (overlap.twice + 1))
 }
 
 // Burnham and Overton's (1978) first-order jackknife, which is also for model Mh.
 pub fn jackknife(overlap: Overlap) -> Size {
+  claim is_nearest(result, (overlap.alone.size - 1) * overlap.once, overlap.alone.size)
+
   auditors = overlap.auditor_count()
   nearest((auditors - 1) * overlap.once, auditors)
 }

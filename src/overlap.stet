@@ -15,8 +15,23 @@ pub fn Overlap.new(sample: Sample) -> Overlap {
   claim result.alone.size == sample.auditors.size
   claim result.exists() == any _, found_by in sample.finders { found_by.size >= 2 }
 
+  // f1, f2, the recaptures and each Zi are counts of the sample's defects.
+  spec entries = sample.finders.entry_list()
+  claim result.once == entries.count(entry => entry.value.size == 1)
+  claim result.twice == entries.count(entry => entry.value.size == 2)
+  claim result.recaptures == entries.sum(entry => entry.value.size - 1)
+  claim every at, auditor in sample.auditors.keys() {
+    result.alone[at] == entries.count(entry => entry.value.size == 1 and entry.value.has(auditor))
+  }
+
   var alone = Map<Text, Size>()
   for _, found_by in sample.finders {
+    invariant every auditor: Text {
+      (alone.get(auditor) else 0) == entries[..entries.size - _rest.size()].count(
+        entry => entry.value.size == 1 and entry.value.has(auditor)
+      )
+    }
+
     if found_by.size == 1 { alone.get_or_insert(found_by.key_at(0), 0) += 1 }
   }
 
