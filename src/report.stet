@@ -1,8 +1,8 @@
 // Words the report for the client.
-import ./advice { Threshold, Yield, verdict }
+import ./advice { Threshold, Yield }
+import ./analysis { Analysis, Conclusions }
 import ./audit { Audit }
-import ./categories { Category, share_remainder }
-import ./duplicates
+import ./categories { Category }
 import ./estimate { Estimate, NoEstimate }
 import ./estimators
 import ./interval { Interval }
@@ -12,23 +12,22 @@ import ./sample { Sample }
 import ./warnings
 
 pub fn write(submitted: Audit, compared: Set<Text>, worth: Threshold) -> Text {
-  audit = duplicates.merge(submitted)
-  sample = Sample(audit, compared)
-  overlap = Overlap(sample)
+  analyzed = Analysis(submitted, compared, worth)
+  Analysis { merged, sample, overlap, outcome } = analyzed
   evidence: List<Text> = [
-    scope_section(audit, sample),
-    warning_section(submitted, audit, sample),
+    scope_section(merged, sample),
+    warning_section(submitted, merged, sample),
     overlap_section(sample, overlap),
   ]
-  estimate = Estimate(audit, sample) catch reason {
-    return stack(evidence + no_estimate_sections(reason))
-  }
 
-  conclusions = [
-    estimate_section(estimate, overlap),
-    category_section(estimate, categories.tabulate(audit, sample)),
-    advice_section(estimate, overlap, worth),
-  ]
+  conclusions: List<Text> = match outcome {
+    :no_estimate(reason) => no_estimate_sections(reason)
+    :estimated(figures) => [
+      estimate_section(figures.estimate, figures.range, overlap),
+      category_section(figures.categories, figures.shares),
+      advice_section(figures, overlap, worth),
+    ]
+  }
 
   stack(evidence + conclusions)
 }
@@ -105,10 +104,10 @@ fn no_estimate_sections(reason: NoEstimate) -> List<Text> {
   ]
 }
 
-fn estimate_section(estimate: Estimate, overlap: Overlap) -> Text {
+fn estimate_section(estimate: Estimate, range: Interval, overlap: Overlap) -> Text {
   figures: List<List<Text>> = [
     ["Distinct defects found", "{estimate.found}"],
-    ["Likely remaining", "{estimate.remaining}", range_remark(estimate, overlap)],
+    ["Likely remaining", "{estimate.remaining}", range_remark(estimate, range)],
     ["Estimated total", "{estimate.total()}"],
   ]
 
@@ -121,9 +120,8 @@ fn estimate_section(estimate: Estimate, overlap: Overlap) -> Text {
   ])
 }
 
-fn range_remark(estimate: Estimate, overlap: Overlap) -> Text {
+fn range_remark(estimate: Estimate, range: Interval) -> Text {
   if estimate.is_overtaken() { return "or more" }
-  range = Interval(estimate, overlap)
   "(95% range: about {range.low} to {range.high})"
 }
 
@@ -165,8 +163,7 @@ fn estimator_table(overlap: Overlap) -> Text {
   grid(rows, 1)
 }
 
-fn category_section(estimate: Estimate, listed: [Category]) -> Text {
-  shares = share_remainder(estimate.remaining, listed)
+fn category_section(listed: [Category], shares: [Int]) -> Text {
   var rows: List<List<Text>> = [["Category", "Found", "Once", "Twice", "Remaining"]]
   for at, category in listed {
     counts = [category.found, category.once, category.twice, shares[at]]
@@ -179,9 +176,9 @@ fn category_section(estimate: Estimate, listed: [Category]) -> Text {
   section("Likely remainder by category", [grid(rows, 4), if shares.has(0) { caution } else { "" }])
 }
 
-fn advice_section(estimate: Estimate, overlap: Overlap, worth: Threshold) -> Text {
-  range = Interval(estimate, overlap)
-  conclusion = match verdict(estimate, range, overlap, worth) {
+fn advice_section(figures: Conclusions, overlap: Overlap, worth: Threshold) -> Text {
+  Conclusions { estimate, range, verdict, .. } = figures
+  conclusion = match verdict {
     :worthwhile => "is worthwhile."
     :not_worthwhile => "is not worthwhile, unless it uses a different method."
     :unclear(:overtaken) => "may be worthwhile. Compare all of the auditors to find out."

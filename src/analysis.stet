@@ -1,0 +1,63 @@
+// Works out the figures that the report is made from, starting with the audit as it was handed in.
+import ./advice { Threshold, Verdict, verdict }
+import ./audit { Audit }
+import ./categories { Category, share_remainder }
+import ./duplicates
+import ./estimate { Estimate, NoEstimate }
+import ./interval { Interval }
+import ./overlap { Overlap }
+import ./sample { Sample }
+
+pub type Analysis {
+  pub readonly merged: Audit,  // The audit, with one id for each defect.
+  pub readonly sample: Sample,
+  pub readonly overlap: Overlap,
+  pub readonly outcome: Outcome,
+}
+
+// Only an estimate comes with a verdict, so nobody can be told to stop reviewing without one.
+pub type Outcome = estimated(Conclusions) | no_estimate(NoEstimate)
+
+pub data Conclusions {
+  estimate: Estimate,
+  range: Interval,
+  categories: List<Category>,
+  shares: List<Int>,  // Each category's part of the remainder.
+  verdict: Verdict,
+}
+
+pub fn Analysis.new(submitted: Audit, compared: Set<Text>, worth: Threshold) -> Analysis {
+  require compared.size >= 2
+
+  // The categories' shares add up to the remainder, and none is negative.
+  claim if result.outcome is :estimated(figures) {
+    figures.shares.size == figures.categories.size
+      and figures.shares.sum() == figures.estimate.remaining
+      and every share in figures.shares { share >= 0 }
+  }
+
+  // The range and the verdict come from the same figures as the total.
+  claim if result.outcome is :estimated(figures) {
+    figures.range == Interval(figures.estimate, result.overlap)
+      and figures.verdict == verdict(figures.estimate, figures.range, result.overlap, worth)
+  }
+
+  merged = duplicates.merge(submitted)
+  sample = Sample(merged, compared)
+  overlap = Overlap(sample)
+  outcome = conclude(merged, sample, overlap, worth)
+  Analysis { merged, sample, overlap, outcome }
+}
+
+fn conclude(merged: Audit, sample: Sample, overlap: Overlap, worth: Threshold) -> Outcome {
+  estimate = Estimate(merged, sample) catch reason { return :no_estimate(reason) }
+  range = Interval(estimate, overlap)
+  listed = categories.tabulate(merged, sample)
+  :estimated(Conclusions {
+    estimate,
+    range,
+    shares: share_remainder(estimate.remaining, listed),
+    categories: listed,
+    verdict: verdict(estimate, range, overlap, worth),
+  })
+}
