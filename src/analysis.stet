@@ -2,11 +2,14 @@
 import ./advice { Threshold, Verdict, verdict }
 import ./audit { Audit }
 import ./categories { Category, share_remainder }
-import ./duplicates
+import ./census
+import ./duplicates { is_same_defect }
 import ./estimate { Estimate, NoEstimate }
 import ./interval { Interval }
 import ./overlap { Overlap }
-import ./sample { Sample }
+import ./sample { Sample, is_finder, is_shared }
+
+part proofs/analysis
 
 pub type Analysis {
   pub readonly merged: Audit,  // The audit, with one id for each defect.
@@ -29,6 +32,14 @@ pub data Conclusions {
 pub fn Analysis.new(submitted: Audit, compared: Set<Text>, worth: Threshold) -> Analysis {
   require compared.size >= 2
 
+  // What was found is the number of distinct defects handed in, and no total is below it.
+  claim if result.outcome is :estimated(figures) {
+    figures.estimate.found == census.found(submitted, compared)
+      and figures.estimate.found_on_site == census.defects(submitted).size
+      and figures.estimate.total() >= census.found(submitted, compared)
+      and figures.estimate.site_total() >= census.defects(submitted).size
+  }
+
   // The categories' shares add up to the remainder, and none is negative.
   claim if result.outcome is :estimated(figures) {
     figures.shares.size == figures.categories.size
@@ -46,6 +57,11 @@ pub fn Analysis.new(submitted: Audit, compared: Set<Text>, worth: Threshold) -> 
   sample = Sample(merged, compared)
   overlap = Overlap(sample)
   outcome = conclude(merged, sample, overlap, worth)
+  proof if outcome is :estimated(_) {
+    found_is_right(submitted, merged, compared, merged.defects_on(sample.pages))
+    found_on_site_is_right(submitted, merged, merged.defects())
+  }
+
   Analysis { merged, sample, overlap, outcome }
 }
 

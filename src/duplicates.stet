@@ -12,6 +12,11 @@ pub fn merge(audit: Audit) -> Audit {
     finding == Finding { ..result.findings[at], defect: finding.defect }
   }
 
+  // Its new id still names the defect that was reported.
+  claim every at, finding in audit.findings {
+    is_same_defect(audit.duplicates, finding.defect, result.findings[at].defect)
+  }
+
   // Findings end up with the same id if they began with it, or were declared duplicates.
   claim every i, first in audit.findings {
     every j, second in audit.findings {
@@ -49,6 +54,8 @@ pub fn merge(audit: Audit) -> Audit {
 
 // Whether the ids are equal, or a chain of these declarations leads from one to the other.
 pub spec fn is_same_defect(duplicates: [Duplicate], first: Text, second: Text) -> Bool {
+  opaque
+
   claim if first == second { result }
 
   pair = duplicates.last() else return first == second
