@@ -32,6 +32,8 @@ pub data Conclusions {
 pub fn Analysis.new(submitted: Audit, compared: Set<Text>, worth: Threshold) -> Analysis {
   require compared.size >= 2
 
+  claim is_tally(result.overlap, submitted, compared)
+
   // What was found is the number of distinct defects handed in, and no total is below it.
   claim if result.outcome is :estimated(figures) {
     figures.estimate.found == census.found(submitted, compared)
@@ -57,12 +59,26 @@ pub fn Analysis.new(submitted: Audit, compared: Set<Text>, worth: Threshold) -> 
   sample = Sample(merged, compared)
   overlap = Overlap(sample)
   outcome = conclude(merged, sample, overlap, worth)
+  proof finders_match_census(submitted, merged, compared, sample.finders)
+  proof counts_are_right(submitted, compared, sample.finders)
   proof if outcome is :estimated(_) {
     found_is_right(submitted, merged, compared, merged.defects_on(sample.pages))
     found_on_site_is_right(submitted, merged, merged.defects())
   }
 
   Analysis { merged, sample, overlap, outcome }
+}
+
+// Whether the counts that the estimators work from are those of the findings on the shared pages.
+pub spec fn is_tally(overlap: Overlap, audit: Audit, compared: Set<Text>) -> Bool {
+  overlap.found == census.found_by_compared(audit, compared)
+    and overlap.once == census.found_by_exactly(audit, compared, 1)
+    and overlap.twice == census.found_by_exactly(audit, compared, 2)
+    and overlap.recaptures == census.recaptures(audit, compared)
+    and overlap.alone.size == compared.size
+    and every at, auditor in compared.keys() {
+      overlap.alone[at] == census.found_alone(audit, compared, auditor)
+    }
 }
 
 fn conclude(merged: Audit, sample: Sample, overlap: Overlap, worth: Threshold) -> Outcome {

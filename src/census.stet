@@ -59,3 +59,25 @@ pub spec fn finder_count(audit: Audit, compared: Set<Text>, id: Text) -> Int {
 pub spec fn found(audit: Audit, compared: Set<Text>) -> Int {
   defects(audit).count(id => is_found(audit, compared, id))
 }
+
+// Those of them that a compared auditor found there.
+pub spec fn found_by_compared(audit: Audit, compared: Set<Text>) -> Int {
+  defects(audit).count(id => finder_count(audit, compared, id) >= 1)
+}
+
+// f1 and f2, for 1 and 2 finders.
+pub spec fn found_by_exactly(audit: Audit, compared: Set<Text>, finders: Int) -> Int {
+  defects(audit).count(id => finder_count(audit, compared, id) == finders)
+}
+
+// Zi, for a compared auditor.
+pub spec fn found_alone(audit: Audit, compared: Set<Text>, auditor: Text) -> Int {
+  defects(audit).count(
+    id => finder_count(audit, compared, id) == 1 and is_found_by(audit, compared, id, auditor)
+  )
+}
+
+// Every find of a defect after its first.
+pub spec fn recaptures(audit: Audit, compared: Set<Text>) -> Int {
+  defects(audit).sum(id => max(finder_count(audit, compared, id) - 1, 0))
+}

@@ -70,3 +70,154 @@ proof fn found_is_right(submitted: Audit, merged: Audit, compared: Set<Text>, id
     _ => true,
   )
 }
+
+// What `Sample.new` claims of its finders.
+spec fn are_finders(finders: Map<Text, Set<Text>>, merged: Audit, compared: Set<Text>) -> Bool {
+  (every _, found_by in finders { found_by.size >= 1 }) and every defect: Text, auditor: Text {
+    is_finder(finders, defect, auditor) == any finding in merged.findings {
+      finding.defect == defect
+        and finding.auditor == auditor
+        and compared.has(auditor)
+        and is_shared(merged, compared, finding.page)
+    }
+  }
+}
+
+// The same, in terms of the audit as it was handed in.
+spec fn match_census(finders: Map<Text, Set<Text>>, audit: Audit, compared: Set<Text>) -> Bool {
+  census.stand_for_defects(audit, finders.keys())
+    and every finding in audit.findings {
+      census.finder_count(audit, compared, finding.defect) == 0
+        or census.is_listed(audit.duplicates, finders.keys(), finding.defect)
+    }
+    and every finding in audit.findings {
+      every id, found_by in finders {
+        if is_same_defect(audit.duplicates, finding.defect, id) {
+          found_by.size == census.finder_count(audit, compared, finding.defect)
+            and every auditor in compared {
+              found_by.has(auditor) == census.is_found_by(audit, compared, finding.defect, auditor)
+            }
+        }
+      }
+    }
+}
+
+proof fn finders_are_counted(audit: Audit, compared: Set<Text>, id: Text, found_by: Set<Text>) {
+  require every auditor: Text {
+    found_by.has(auditor)
+      == (compared.has(auditor) and census.is_found_by(audit, compared, id, auditor))
+  }
+
+  claim found_by.size == census.finder_count(audit, compared, id)
+
+  counted = compared.keys().filter(auditor => census.is_found_by(audit, compared, id, auditor))
+  pigeonhole(found_by.keys(), auditor => auditor, counted)
+  pigeonhole(counted, auditor => auditor, found_by.keys())
+}
+
+proof fn finders_of_finding(
+  submitted: Audit,
+  merged: Audit,
+  compared: Set<Text>,
+  finders: Map<Text, Set<Text>>,
+  at: Int,
+) {
+  require is_merged(submitted, merged), are_finders(finders, merged, compared)
+  require 0 <= at < submitted.findings.size
+
+  spec id = submitted.findings[at].defect
+  spec merged_id = merged.findings[at].defect
+  claim every auditor: Text {
+    is_finder(finders, merged_id, auditor)
+      == (compared.has(auditor) and census.is_found_by(submitted, compared, id, auditor))
+  }
+
+  claim census.finder_count(submitted, compared, id) == (finders.get(merged_id)?.size else 0)
+
+  prove every auditor: Text {
+    is_finder(finders, merged_id, auditor)
+      == (compared.has(auditor) and census.is_found_by(submitted, compared, id, auditor))
+  }
+
+  if finders.get(merged_id) is some(found_by) {
+    finders_are_counted(submitted, compared, id, found_by)
+  }
+}
+
+proof fn finders_match_census(
+  submitted: Audit,
+  merged: Audit,
+  compared: Set<Text>,
+  finders: Map<Text, Set<Text>>,
+) {
+  require is_merged(submitted, merged), are_finders(finders, merged, compared)
+
+  claim match_census(finders, submitted, compared)
+
+  prove every id, found_by in finders { is_finder(finders, id, found_by.keys()[0]) }
+
+  merged_ids_are_defects(submitted, merged, finders.keys())
+  prove every at, finding in submitted.findings {
+    census.finder_count(submitted, compared, finding.defect)
+      == (finders.get(merged.findings[at].defect)?.size else 0)
+  } by {
+    finders_of_finding(submitted, merged, compared, finders, at)
+  }
+
+  prove every at, finding in submitted.findings {
+    every auditor in compared {
+      is_finder(finders, merged.findings[at].defect, auditor)
+        == census.is_found_by(submitted, compared, finding.defect, auditor)
+    }
+  } by {
+    finders_of_finding(submitted, merged, compared, finders, at)
+  }
+}
+
+proof fn counts_are_right(audit: Audit, compared: Set<Text>, finders: Map<Text, Set<Text>>) {
+  require match_census(finders, audit, compared),
+    every _, found_by in finders { found_by.size >= 1 }
+
+  spec entries = finders.entry_list()
+  claim finders.size == census.found_by_compared(audit, compared) by {
+    census.count_of_defects(
+      audit,
+      id => census.finder_count(audit, compared, id) >= 1,
+      finders.keys(),
+      _ => true,
+    )
+  }
+
+  claim every n in 1..3 {
+    entries.count(entry => entry.value.size == n) == census.found_by_exactly(audit, compared, n)
+  } by {
+    census.count_of_defects(
+      audit,
+      id => census.finder_count(audit, compared, id) == n,
+      finders.keys(),
+      id => (finders.get(id)?.size else 0) == n,
+    )
+  }
+
+  claim entries.sum(entry => entry.value.size - 1) == census.recaptures(audit, compared) by {
+    census.sum_of_defects(
+      audit,
+      id => max(census.finder_count(audit, compared, id) - 1, 0),
+      finders.keys(),
+      id => (finders.get(id)?.size else 0) - 1,
+    )
+  }
+
+  claim every auditor in compared {
+    entries.count(entry => entry.value.size == 1 and entry.value.has(auditor))
+      == census.found_alone(audit, compared, auditor)
+  } by {
+    census.count_of_defects(
+      audit,
+      id => census.finder_count(audit, compared, id) == 1
+        and census.is_found_by(audit, compared, id, auditor),
+      finders.keys(),
+      id => (finders.get(id)?.size else 0) == 1 and is_finder(finders, id, auditor),
+    )
+  }
+}
