@@ -5,6 +5,7 @@ import ./categories { Category, share_remainder }
 import ./census
 import ./duplicates { is_same_defect }
 import ./estimate { Estimate, NoEstimate }
+import ./estimators { cross_products, is_nearest, unequal_skill }
 import ./interval { Interval }
 import ./overlap { Overlap }
 import ./sample { Sample, is_finder, is_shared }
@@ -34,12 +35,30 @@ pub fn Analysis.new(submitted: Audit, compared: Set<Text>, worth: Threshold) -> 
 
   claim is_tally(result.overlap, submitted, compared)
 
+  // A total is offered exactly when there's some overlap.
+  claim (result.outcome is :estimated(_)) == census.has_overlap(submitted, compared)
+
+  // The remainder is Chao's estimate from those counts, less what only other auditors found.
+  claim if result.outcome is :estimated(figures) {
+    missed = unequal_skill(result.overlap)
+    by_others = census.found(submitted, compared) - census.found_by_compared(submitted, compared)
+    is_nearest(missed, cross_products(result.overlap.alone), result.overlap.twice + 1)
+      and figures.estimate.found_by_others == by_others
+      and figures.estimate.remaining == max(missed - by_others, 0)
+  }
+
   // What was found is the number of distinct defects handed in, and no total is below it.
   claim if result.outcome is :estimated(figures) {
     figures.estimate.found == census.found(submitted, compared)
       and figures.estimate.found_on_site == census.defects(submitted).size
       and figures.estimate.total() >= census.found(submitted, compared)
       and figures.estimate.site_total() >= census.defects(submitted).size
+  }
+
+  claim if result.outcome is :estimated(figures) {
+    figures.estimate.total() == census.found(submitted, compared) + figures.estimate.remaining
+      and figures.estimate.site_total()
+        == census.defects(submitted).size + figures.estimate.remaining
   }
 
   // The categories' shares add up to the remainder, and none is negative.
@@ -61,6 +80,7 @@ pub fn Analysis.new(submitted: Audit, compared: Set<Text>, worth: Threshold) -> 
   outcome = conclude(merged, sample, overlap, worth)
   proof finders_match_census(submitted, merged, compared, sample.finders)
   proof counts_are_right(submitted, compared, sample.finders)
+  proof overlap_is_real(submitted, merged, compared, sample.finders)
   proof if outcome is :estimated(_) {
     found_is_right(submitted, merged, compared, merged.defects_on(sample.pages))
     found_on_site_is_right(submitted, merged, merged.defects())

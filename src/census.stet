@@ -81,3 +81,17 @@ pub spec fn found_alone(audit: Audit, compared: Set<Text>, auditor: Text) -> Int
 pub spec fn recaptures(audit: Audit, compared: Set<Text>) -> Int {
   defects(audit).sum(id => max(finder_count(audit, compared, id) - 1, 0))
 }
+
+// Whether two compared auditors reported the same defect, each on a shared page.
+pub spec fn has_overlap(audit: Audit, compared: Set<Text>) -> Bool {
+  any first in audit.findings {
+    any second in audit.findings {
+      first.auditor != second.auditor
+        and compared.has(first.auditor)
+        and is_shared(audit, compared, first.page)
+        and compared.has(second.auditor)
+        and is_shared(audit, compared, second.page)
+        and is_same_defect(audit.duplicates, first.defect, second.defect)
+    }
+  }
+}

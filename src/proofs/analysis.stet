@@ -221,3 +221,26 @@ proof fn counts_are_right(audit: Audit, compared: Set<Text>, finders: Map<Text, 
     )
   }
 }
+
+proof fn overlap_is_real(
+  submitted: Audit,
+  merged: Audit,
+  compared: Set<Text>,
+  finders: Map<Text, Set<Text>>,
+) {
+  require is_merged(submitted, merged), are_finders(finders, merged, compared)
+
+  claim census.has_overlap(submitted, compared) == any _, found_by in finders { found_by.size >= 2 }
+
+  prove every id, found_by in finders {
+    if found_by.size >= 2 { census.has_overlap(submitted, compared) }
+  } by {
+    prove is_finder(finders, id, found_by.keys()[0]) and is_finder(finders, id, found_by.keys()[1])
+  }
+
+  prove every at, finding in submitted.findings {
+    if compared.has(finding.auditor) and is_shared(submitted, compared, finding.page) {
+      is_finder(finders, merged.findings[at].defect, finding.auditor)
+    }
+  }
+}
