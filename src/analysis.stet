@@ -1,6 +1,6 @@
 // Works out the figures that the report is made from, starting with the audit as it was handed in.
 import ./advice { Threshold, Verdict, verdict }
-import ./audit { Audit }
+import ./audit { Audit, Finding }
 import ./categories { Category, share_remainder }
 import ./census
 import ./duplicates { is_same_defect }
@@ -36,6 +36,7 @@ pub fn Analysis.new(submitted: Audit, compared: Set<Text>, worth: Threshold) -> 
   claim is_tally(result.overlap, submitted, compared)
 
   // A total is offered exactly when there's some overlap.
+  claim (result.outcome is :estimated(_)) == result.overlap.exists()
   claim (result.outcome is :estimated(_)) == census.has_overlap(submitted, compared)
 
   // The remainder is Chao's estimate from those counts, less what only other auditors found.
@@ -112,4 +113,63 @@ fn conclude(merged: Audit, sample: Sample, overlap: Overlap, worth: Threshold) -
     categories: listed,
     verdict: verdict(estimate, range, overlap, worth),
   })
+}
+
+// Adding, removing or changing findings on pages that were left out moves none of the figures.
+pub proof fn left_out_pages_change_nothing(
+  audit: Audit,
+  other: Audit,
+  compared: Set<Text>,
+  worth: Threshold,
+) {
+  require compared.size >= 2
+  require identical(other.checked, audit.checked), identical(other.duplicates, audit.duplicates)
+  require every finding: Finding {
+    if is_shared(audit, compared, finding.page) {
+      other.findings.has(finding) == audit.findings.has(finding)
+    }
+  }
+
+  claim if Analysis(audit, compared, worth) returns first
+      and Analysis(other, compared, worth) returns second {
+    have_same_figures(first, second)
+  }
+
+  same_finds_give_same_figures(audit, other, compared, worth)
+}
+
+// Nor does an auditor who reports a defect again, under any of its ids and on any page, once
+// they've reported it on a shared page.
+pub proof fn a_repeat_changes_nothing(
+  audit: Audit,
+  repeat: Finding,
+  other: Audit,
+  compared: Set<Text>,
+  worth: Threshold,
+) {
+  require compared.size >= 2
+  require identical(other.checked, audit.checked), identical(other.duplicates, audit.duplicates)
+  require census.is_found_by(audit, compared, repeat.defect, repeat.auditor)
+  require every finding: Finding {
+    other.findings.has(finding) == (audit.findings.has(finding) or finding == repeat)
+  }
+
+  claim if Analysis(audit, compared, worth) returns first
+      and Analysis(other, compared, worth) returns second {
+    have_same_figures(first, second)
+  }
+
+  same_finds_give_same_figures(audit, other, compared, worth)
+}
+
+// This leaves out the categories, and the total that takes in the other pages.
+spec fn have_same_figures(first: Analysis, second: Analysis) -> Bool {
+  first.overlap == second.overlap and match (first.outcome, second.outcome) {
+    (:estimated(a), :estimated(b)) => a.estimate.remaining == b.estimate.remaining
+      and a.estimate.total() == b.estimate.total()
+      and a.range == b.range
+      and a.verdict == b.verdict
+    (:no_estimate(_), :no_estimate(_)) => true
+    else => false
+  }
 }

@@ -244,3 +244,46 @@ proof fn overlap_is_real(
     }
   }
 }
+
+proof fn same_finds_give_same_figures(
+  audit: Audit,
+  other: Audit,
+  compared: Set<Text>,
+  worth: Threshold,
+) {
+  require compared.size >= 2, census.have_same_finds(audit, other, compared)
+
+  claim if Analysis(audit, compared, worth) returns first
+      and Analysis(other, compared, worth) returns second {
+    have_same_figures(first, second)
+  }
+
+  census.same_finds_give_same_counts(audit, other, compared)
+  if Analysis(audit, compared, worth) returns first
+      and Analysis(other, compared, worth) returns second {
+    tallies_are_equal(first.overlap, audit, second.overlap, other, compared)
+    if first.outcome is :estimated(a) and second.outcome is :estimated(b) {
+      prove a.estimate.remaining == b.estimate.remaining
+      prove a.range == b.range
+      prove a.verdict == b.verdict
+    }
+  }
+}
+
+proof fn tallies_are_equal(
+  first: Overlap,
+  audit: Audit,
+  second: Overlap,
+  other: Audit,
+  compared: Set<Text>,
+) {
+  require census.have_same_finds(audit, other, compared)
+  require is_tally(first, audit, compared), is_tally(second, other, compared)
+
+  claim first == second
+
+  census.same_finds_give_same_counts(audit, other, compared)
+  prove every at, auditor in compared.keys() {
+    compared.has(auditor) and first.alone[at] == second.alone[at]
+  }
+}
