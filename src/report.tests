@@ -51,33 +51,65 @@ fn report_on(world: World) -> Text {
   write(audit, Set.of(List.filled_by(world.compared_count, auditor => "{auditor}")), 1)
 }
 
-// A slow model of the spec, which shares no code with the program. Returns (found, total).
-fn model(world: World) -> (Int, Int)? {
+// A slow model of the spec, which shares no code with the program.
+data Model {
+  auditors: List<Int>,         // The compared ones.
+  defects: List<ModelDefect>,  // Those on the shared pages.
+  found_on_site: Int,
+}
+
+data ModelDefect { finders: List<Int>, category: Int }
+
+fn model_of(world: World) -> Model {
   var group = List.filled_by(defect_count, id => id)
   for (id, same_as) in world.duplicates {
     (from, to) = (group[id], group[same_as])
     group = group.map(label => if label == from { to } else { label })
   }
 
-  compared = List.filled_by(world.compared_count, auditor => auditor)
+  auditors = List.filled_by(world.compared_count, auditor => auditor)
   usable = world.findings.filter(((_, page, _)) => {
-    compared.all(auditor => world.checked.has((auditor, page)))
+    auditors.all(auditor => world.checked.has((auditor, page)))
   })
 
-  var known = 0, histories = List<List<Int>>()
+  var defects = List<ModelDefect>()
   for defect in 0..defect_count {
-    reporters = usable.filter(finding => group[finding.2] == defect).map(finding => finding.0)
-    if not reporters.is_empty() { known += 1 }
-    histories.push(compared.filter(auditor => reporters.has(auditor)))
+    reports = usable.filter(finding => group[finding.2] == defect)
+    if reports.is_empty() { continue }
+    votes = List.filled_by(3, kind => {
+      Set.of(reports.filter(finding => finding.2 % 3 == kind).map(finding => finding.0)).size
+    })
+
+    defects.push(ModelDefect {
+      finders: auditors.filter(auditor => reports.any(finding => finding.0 == auditor)),
+      category: votes.find_where(count => votes.all(other => count >= other))
+        else panic("one is largest"),
+    })
   }
 
-  if histories.all(finders => finders.size < 2) { return none }
+  Model {
+    auditors,
+    defects,
+    found_on_site: Set.of(world.findings.map(finding => group[finding.2])).size,
+  }
+}
 
-  lone = histories.filter(finders => finders.size == 1)
-  pairs = lone.sum(first => lone.count(second => first[0] < second[0]))
-  missed = F64(pairs) / F64(histories.count(finders => finders.size == 2) + 1)
-  seen = histories.count(finders => finders.size > 0)
-  (known, max(known, seen + (missed.round().to_int() else panic("it's finite"))))
+fn Model.found_by(self, count: Int) -> Int {
+  @defects.count(defect => defect.finders.size == count)
+}
+
+fn Model.has_overlap(self) -> Bool { @defects.any(defect => defect.finders.size >= 2) }
+
+fn Model.missed(self) -> Int {
+  lone = @defects.filter(defect => defect.finders.size == 1)
+  pairs = lone.sum(first => lone.count(second => first.finders[0] < second.finders[0]))
+  rounded(pairs, @found_by(2) + 1)
+}
+
+fn Model.remaining(self) -> Int { max(@missed() - @found_by(0), 0) }
+
+fn rounded(numerator: Int, denominator: Int) -> Int {
+  (F64(numerator) / F64(denominator)).round().to_int() else panic("it's finite")
 }
 
 // For each line of the report that starts with the label, its word at this position, as a number.
@@ -86,23 +118,100 @@ fn figures(report: Str, label: Str, position: Int) -> List<Int> {
   rows.map(row => row.words().list()[position].to_int() else panic("expected a number"))
 }
 
+// The report's lines, each with single spaces between its words.
+fn rows_of(report: Str) -> List<Text> { report.lines().map(line => line.words().list().join(" ")) }
+
+fn check_overlap(report: Str, model: Model) {
+  rows = rows_of(report)
+  expect rows.has("Defects on all pages {model.found_on_site}")
+  if model.defects.all(defect => defect.finders.is_empty()) { return }
+
+  for auditor in model.auditors {
+    own = model.defects.filter(defect => defect.finders.has(auditor))
+    alone = own.count(defect => defect.finders.size == 1)
+    in_common = model.auditors.map(other => {
+      if other == auditor { "-" } else { "{own.count(defect => defect.finders.has(other))}" }
+    })
+
+    expect rows.has("{auditor} {own.size} {alone} {in_common.join(" ")}")
+  }
+
+  for count in 1..=model.auditors.size {
+    expect rows.has("{count.with_noun("auditor")} {model.found_by(count)}")
+  }
+}
+
+fn check_estimate(report: Str, model: Model) {
+  (found, remaining) = (model.defects.size, model.remaining())
+  expect figures(report, "Distinct defects found", 3) == [found]
+  expect figures(report, "Likely remaining", 2) == [remaining]
+  expect figures(report, "Estimated total", 2) == [found + remaining]
+
+  (t, f1, f2) = (model.auditors.size, model.found_by(1), model.found_by(2))
+  expect rows_of(report)
+    .any(row => row.starts_with("{if t == 2 { "Chapman" } else { "Chao Mt" }} {model.missed()} "))
+  expect figures(report, "Chao Mh", 2) == [rounded((t - 1) * f1 * (f1 - 1), 2 * t * (f2 + 1))]
+  expect figures(report, "Jackknife", 1) == [rounded((t - 1) * f1, t)]
+
+  prose = report.words().list().join(" ")
+  elsewhere = (model.found_on_site - found).with_noun("defect")
+  site_total = model.found_on_site + remaining
+  expect prose.contains(
+    "With the {elsewhere} found only on pages left out, the total is {site_total}."
+  ) == (model.found_on_site > found)
+
+  by_others = model.found_by(0)
+  is_minimum = by_others > 0 and remaining == 0
+  expect prose.contains("include {by_others.with_noun("defect")} that only auditors outside")
+    == (by_others > 0)
+  expect prose.contains("the total is only a minimum") == is_minimum
+  expect prose.contains("top of the range") == not is_minimum
+  expect prose.contains("95% range") == not is_minimum
+
+  is_thin = model.defects.sum(defect => max(defect.finders.size - 1, 0)) < 7
+  expect prose.contains("The overlap is thin") == is_thin
+  expect prose.contains("Another review is worthwhile")
+    == (remaining > 0 and remaining * f1 >= t * remaining + f1)
+  if is_thin or is_minimum { expect not prose.contains("not worthwhile") }
+}
+
+fn check_categories(report: Str, model: Model) {
+  kinds = List.filled_by(3, kind => {
+    Model { ..model, defects: model.defects.filter(defect => defect.category == kind) }
+  })
+
+  weights = kinds.map(kind => F64(kind.found_by(1)).powi(2) / F64(kind.found_by(2) + 1))
+  shares = List.filled_by(3, at => figures(report, "kind{at}", 4).sum())
+  expect shares.sum() == model.remaining()
+  for at, kind in kinds {
+    counts = "{kind.defects.size} {kind.found_by(1)} {kind.found_by(2)} {shares[at]}"
+    mark = if kind.has_overlap() { "" } else { " (a guess: no overlap)" }
+    expected: List<Text> = if kind.defects.is_empty() { [] } else { ["kind{at} {counts}{mark}"] }
+    expect rows_of(report).filter(row => row.starts_with("kind{at} ")) == expected
+
+    // A share is the exact proportion, rounded up or down.
+    if model.remaining() > 0 {
+      expect (F64(shares[at]) - F64(model.remaining()) * weights[at] / weights.sum()).abs() < 1.0
+    }
+  }
+}
+
 test "the printed figures match a slow model" {
   var rng = random.new(1), estimates = 0
   for _ in 0..800 {
     world = random_world(edit rng)
-    report = report_on(world)
-    (found, total) = model(world) else {
+    (report, model) = (report_on(world), model_of(world))
+    check_overlap(report, model)
+    if not model.has_overlap() {
       expect report.contains("No total is offered") and report.count("total") == 1
+      expect report.contains("Another review may be worthwhile.")
+        and report.count("worthwhile") == 1
       continue
     }
 
     estimates += 1
-    kinds = ["kind0", "kind1", "kind2"]
-    expect figures(report, "Distinct defects found", 3) == [found]
-    expect figures(report, "Likely remaining", 2) == [total - found]
-    expect figures(report, "Estimated total", 2) == [total]
-    expect kinds.sum(kind => figures(report, kind, 1).sum()) == found
-    expect kinds.sum(kind => figures(report, kind, 4).sum()) == total - found
+    check_estimate(report, model)
+    check_categories(report, model)
   }
 
   expect 100 <= estimates <= 700  // Each outcome was tried at least 100 times.
@@ -113,6 +222,29 @@ test "repeating a finding changes nothing in the report" (seed: u32) {
   world = random_world(edit rng)
   repeats = world.findings.filter(_ => rng.chance(0.5))
   expect report_on(World { ..world, findings: world.findings + repeats }) == report_on(world)
+}
+
+// The report from the overlap on, without the one paragraph that's about the other pages.
+fn about_shared_pages(report: Str) -> List<Text> {
+  blocks = (report.cut_text("Overlap on the shared pages").1 else "").split_text("\n\n")
+  blocks.filter(block => not block.starts_with("  With the ")).map(block => "{block}")
+}
+
+test "findings on a page that's left out change nothing about the shared pages" (seed: u32) {
+  var rng = random.new(seed)
+  world = random_world(edit rng)
+
+  // Only auditor 0 checked this page. They come first, so that they'd win any tie that goes by
+  // order.
+  extra =
+    List.filled_by(20, _ => (rng.below(world.auditor_count), page_count, rng.below(defect_count)))
+  noisy = World {
+    ..world,
+    checked: world.checked + [(0, page_count)],
+    findings: extra + world.findings,
+  }
+
+  expect about_shared_pages(report_on(noisy)) == about_shared_pages(report_on(world))
 }
 
 test "damaged findings are refused, or give a report that's safe for a terminal" {
