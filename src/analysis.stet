@@ -69,6 +69,10 @@ pub fn Analysis.new(submitted: Audit, compared: Set<Text>, worth: Threshold) -> 
       and every share in figures.shares { share >= 0 }
   }
 
+  claim if result.outcome is :estimated(figures) {
+    figures.categories.sum(category => category.found) == census.found(submitted, compared)
+  }
+
   // The range and the verdict come from the same figures as the total.
   claim if result.outcome is :estimated(figures) {
     figures.range == Interval(figures.estimate, result.overlap)

@@ -37,9 +37,15 @@ pub fn winner(voters: Map<Text, Set<Text>>) -> Text {
 
 // The categories of the defects on the shared pages, in alphabetical order.
 pub fn tabulate(audit: Audit, sample: Sample) -> List<Category> {
+  // No defect is lost, or counted under two categories.
+  claim result.sum(category => category.found) == audit.defects_on(sample.pages).size
+
   by_defect = votes(audit, sample.pages)
   var by_name = Map<Text, Category>()
-  for defect in audit.defects_on(sample.pages) {
+  defects = audit.defects_on(sample.pages)
+  for defect in defects {
+    invariant by_name.values().sum(category => category.found) == defects.size - _rest.size()
+
     name: Text = if by_defect.get(defect) is some(voters) { winner(voters) } else { uncategorized }
     finder_count = sample.finders.get(defect)?.size else 0
     edit category = by_name.get_or_insert(name, Category { name })
@@ -60,6 +66,11 @@ pub fn share_remainder(remaining: Size, categories: [Category]) -> List<Int> {
 
   claim result.size == categories.size and result.sum() == remaining
   claim every share in result { share >= 0 }
+
+  // Nothing is said to remain in a category where every find was confirmed.
+  claim every at, category in categories {
+    if category.once == 0 { result[at] == 0 }
+  }
 
   if remaining == 0 { return List.filled(categories.size, 0) }
   shares = Whole.units(remaining).split_by_weights(categories.map(category => weight(category)))
