@@ -14,7 +14,7 @@ pub fn read_audit(checked_csv: Str, findings_csv: Str, duplicates_csv: Str? = no
     audit.checked.get_or_insert(auditor, Set()).add(row.required("page"))
   })
 
-  each_row(findings_csv, :findings, ["auditor", "page", "defect"], row => {
+  each_row(findings_csv, :findings, ["auditor", "page", "defect"], optional: ["category"], row => {
     name = row.required("auditor")
     auditor = auditors.find(name) else fail row.problem("\"{name}\" has no checked pages listed")
     audit.findings.push(Finding {
@@ -57,10 +57,10 @@ fn Spellings.add(edit self, name: Str) -> Text {
 
 fn Spellings.find(self, name: Str) -> Text? { @by_key.get(unicode.name_key(name)) }
 
-type Row { source: Source, reader: read csv.Reader }
+type Row { source: Source, names: [Text], reader: read csv.Reader }
 
 fn Row.optional(self, column: Str) -> Str? {
-  cell = unicode.trim(try @reader.get(column))
+  cell = unicode.trim(@reader.row[try @names.find_where(name => name == column)])
   if cell.is_empty() { none } else { cell }
 }
 
@@ -72,19 +72,55 @@ fn Row.problem(self, message: Str) -> BadInput {
   BadInput { source: @source, line: @reader.line, message }
 }
 
-// Skips rows whose cells are all blank, which spreadsheets often export.
-fn each_row(text: Str, source: Source, columns: [Str], handle: fn(Row) fails BadInput) {
+// The header is matched here, since csv.named_reader would refuse a short blank row, and two
+// columns with the same name that nobody reads.
+fn each_row(
+  text: Str,
+  source: Source,
+  columns: [Str],
+  optional: [Str] = [],
+  handle: fn(Row) fails BadInput,
+) {
   {
-    var reader = csv.named_reader(text, csv.guess_separator(text))
-    reader.rename_columns(name => unicode.name_key(name))
-    if columns.first_where(column => not reader.names.has(column)) is some(missing) {
-      fail BadInput { source, line: reader.line, message: "there's no \"{missing}\" column" }
-    }
+    var reader = csv.reader(text, separator_of(text))
+    _ = next_filled_row(edit reader)
+    names = reader.row.map(name => unicode.name_key(name))
+    Row { source, names, reader }.check_header(columns, optional)
+    while next_filled_row(edit reader) {
+      row = Row { source, names, reader }
+      if reader.row.size != names.size {
+        fail row.problem("a row has a different number of cells than the header")
+      }
 
-    while reader.next() {
-      if not reader.row.all(cell => cell.is_blank()) { handle(Row { source, reader }) }
+      handle(row)
     }
   } catch csv.ParseError(e) {
     fail BadInput { source, line: e.line, message: e.kind.message().text() }
   }
+}
+
+// A line of spaces would throw the guess off. It only needs the first rows, so the rest isn't
+// copied.
+fn separator_of(text: Str) -> csv.Separator {
+  start = text.first_bytes(100_000)
+  csv.guess_separator(start.lines().filter(line => not line.is_blank()).join("\n"))
+}
+
+fn Row.check_header(self, columns: [Str], optional: [Str]) {
+  if columns.first_where(column => not @names.has(column)) is some(missing) {
+    fail @problem("there's no \"{missing}\" column")
+  }
+
+  if (columns + optional).any(column => @names.count(name => name == column) > 1) {
+    fail @problem("two columns have the same name")
+  }
+}
+
+// Skips rows whose cells are all blank, which spreadsheets often export.
+fn next_filled_row(edit reader: csv.Reader) -> Bool {
+  while reader.next() {
+    if not reader.row.all(cell => cell.is_blank()) { return true }
+  }
+
+  false
 }

@@ -8,6 +8,18 @@ test "a spreadsheet's export is read, whatever its separator and its other colum
   expect read_audit(checked, findings) == audit_of(["Ann /", "Bob /"], ["Ann / d1 forms"])
 }
 
+test "a blank row is ignored, however many cells it has and wherever it is" {
+  blank = each("", "  ", ",", ",,", " ,\u{a0},\t", ",,,,")
+  findings = "{blank}\n{header}{blank}\nAnn,/,d1\n{blank}\n"
+  expect read_audit(checked, findings.replace(",", each(",", ";", "\t")))
+    == audit_of(["Ann /", "Bob /"], ["Ann / d1"])
+}
+
+test "other columns are ignored, even if two have the same name" {
+  expect read_audit(checked, "note,auditor,page,defect,Note\na,Ann,/,d1,b\n")
+    == audit_of(["Ann /", "Bob /"], ["Ann / d1"])
+}
+
 test "case and spaces don't make a new auditor, defect or category, but case makes a new page" {
   findings = "auditor,page,defect,category\nANN , / ,d1,Forms\nbob,/A, D1,FORMS\nBob,/a,d2, \n"
   expect read_audit(checked, findings)
@@ -21,6 +33,10 @@ test "a mistake is refused, with its line" {
     ("{header}Ann,/,d1\nAnn,/, \n", 3, "the \"defect\" cell is blank"),
     ("{header}Anne,/,d1\n", 2, "\"Anne\" has no checked pages listed"),
     ("{header}Ann,/\n", 2, "a row has a different number of cells than the header"),
+    ("{header} \nAnn,/,d1,x\n", 3, "a row has a different number of cells than the header"),
+    (",,\n", 1, "there's no \"auditor\" column"),
+    ("\nauditor,page,defect,Defect\n", 2, "two columns have the same name"),
+    ("auditor,page,defect,category,Category\n", 1, "two columns have the same name"),
   )
 
   _ = read_audit(checked, findings) catch e {
