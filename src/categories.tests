@@ -37,3 +37,16 @@ test "more of the remainder goes where the auditors agree less" {
 test "a report on a page that's left out doesn't move a defect to another category" {
   expect category_of(["bob / d keys", "ann /b d forms"]) == "keys"
 }
+
+test "categories are in alphabetical order, whatever their case" {
+  listed = categories_of(["ann / d1 Video", "ann / d2 forms", "ann / d3 Alerts"])
+  expect listed.map(category => category.name).join(" ") == "Alerts forms Video"
+}
+
+test "small weights keep their proportions" {
+  categories = [
+    Category { name: "a", once: 1, twice: 1 },
+    Category { name: "b", once: 1, twice: 7 },
+  ]
+  expect share_remainder(10, categories) == [8, 2]
+}

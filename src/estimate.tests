@@ -14,6 +14,7 @@ test "the total is what was found plus what remains" {
 test "each reason for offering no total" {
   expect estimate_of(["ann /a", "bob /b"], ["ann /a d1", "bob /b d1"]) fails :no_shared_pages
   expect estimate_of(["ann /", "bob /"], []) fails :nothing_found
+  expect estimate_of(["ann /", "bob /"], ["ann / d1"]) fails :no_overlap
   expect estimate_of(["ann /", "bob /"], ["ann / d1", "ann / d1", "bob / d2"]) fails :no_overlap
 }
 

@@ -57,3 +57,9 @@ test "a duplicate has to name defects that were reported" {
     "defect,same_as\n{each("B1,A2", "B2,A1")}\n",
   ) fails BadInput { source: :duplicates, line: 2, .. }
 }
+
+test "case and spaces are ignored beyond ASCII, and a checked page keeps its case" {
+  findings = "{header}\u{a0}ÉVA,/Help\u{a0},Ü1\néva,/Help,ü1\n"
+  expect read_audit("auditor,page\nÉva,/Help\n", findings)
+    == audit_of(["Éva /Help"], ["Éva /Help Ü1", "Éva /Help Ü1"])
+}

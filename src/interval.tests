@@ -9,6 +9,16 @@ test "a range worked out by hand" {
   expect missed_interval(overlap_of([6, 4, 2], twice: 7)) == Interval { low: 1, high: 22 }
 }
 
+test "both ends are rounded outward" {
+  // The estimate is 55.1, and the factor 2.416, so the range is 22.8 to 133.2.
+  expect missed_interval(overlap_of([21, 21], twice: 7)) == Interval { low: 22, high: 134 }
+}
+
+test "if only one auditor has lone finds, the top is taken as if each had one more" {
+  top = missed_interval(overlap_of([23, 1], twice: 8)).high
+  expect missed_interval(overlap_of([22, 0], twice: 8)) == Interval { low: 0, high: top }
+}
+
 test "the range stays wide when no defect was found exactly twice" {
   range = missed_interval(overlap_of([100, 100, 100], twice: 0))  // The estimate is 30,000.
   expect range.low < 10_000 and range.high > 90_000

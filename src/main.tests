@@ -42,6 +42,15 @@ test "without overlap, the report says why there's no total" with scenarios {
   })
 }
 
+test "without overlap, the client is told to look again" with scenarios {
+  with_tool(() => {
+    expect says(
+      run_on(two_auditors, "Ann,/,d1\nBob,/,d2\n"),
+      "many defects may remain, so review again.",
+    )
+  })
+}
+
 test "a duplicate makes an overlap between two auditors, but not within one" with scenarios {
   findings = "Ann,/,a1\nAnn,/,a2\nBob,/,b1\n"
   with_tool(() => {
@@ -104,6 +113,7 @@ test "the advice goes by the lowered range" with scenarios {
   with_tool(() => {
     open = run_with_outsider(0, "--worth 7")
     expect says(open, "may be worthwhile, if the remainder is toward the top of its range.")
+    expect says(open, "A review counts as worthwhile if it finds at least 7.")
     expect says(open, "about 5.0 new defects on the shared pages, or 7.5 at the top")
 
     settled = run_with_outsider(9, "--worth 7")
@@ -116,6 +126,7 @@ test "--worth sets how many new defects a review has to find" with scenarios {
   findings = ten_missed()
   with_tool(() => {
     expect says(run_on(two_auditors, findings), "Another review is worthwhile")
+    expect says(run_on(two_auditors, findings), "if it finds at least 1.")
     expect says(run_on(two_auditors, findings, "--worth 6"), "Another review may be worthwhile")
     expect says(run_on(two_auditors, findings, "--worth 10"), "Another review is not worthwhile")
     expect run_on(two_auditors, findings, "--worth 0").exit_code == 2
@@ -178,5 +189,37 @@ test "only a category without overlap is marked as a guess" with scenarios {
   with_tool(() => {
     outcome = run_on("{two_auditors}Cy,/\n", findings, columns: with_category)
     expect says(outcome, "all 1 0 0 0 lone 3 3 0 1 (a guess: no overlap) pair 1 0 1 0 Shares are")
+  })
+}
+
+test "the report says what an outside auditor's finds did to the estimate" with scenarios {
+  with_tool(() => {
+    expect says(run_with_outsider(2), "The remainder has been lowered to match.")
+    expect says(
+      run_with_outsider(10),
+      "may be worthwhile. Compare all of the auditors to find out.",
+    )
+  })
+}
+
+test "the caution about a share of 0 comes only with one" with scenarios {
+  with_tool(() => {
+    expect says(
+      run_on(two_auditors, "Ann,/,d1\nBob,/,d1\n"),
+      "a 0 doesn't mean that a category is clear",
+    )
+    expect says(run_on(two_auditors, ten_missed()), "(no category) 29 20 9 10 Advice")
+  })
+}
+
+test "the scope names the compared auditors, and each page that's left out" with scenarios {
+  checked = "{two_auditors}Ann,/clean\nCy,/\n"
+  with_tool(() => {
+    outcome = run_on(checked, "Bob,/stray,d1\n", "--auditor Ann --auditor Bob")
+    expect says(
+      outcome,
+      "Auditors compared Ann, Bob Pages they all checked 1 of 3 (the shared pages)",
+    )
+    expect says(outcome, "Not checked by /clean Bob /stray Ann, Bob Check the input")
   })
 }

@@ -7,6 +7,11 @@ test "findings on a page that their auditor didn't list get one warning" {
     == [`ann has findings on "/c", but isn't listed as having checked it.`]
 }
 
+test "a page is unlisted for one auditor even if another listed it" {
+  expect unlisted_pages(audit_of(["ann /a", "bob /b"], ["ann /b d1", "bob /b d1"]))
+    == [`ann has findings on "/b", but isn't listed as having checked it.`]
+}
+
 test "an id is suspect if several auditors use it, and no two on the same page" {
   findings = ["ann /a 1", "bob /b 1", "ann /a 2", "ann /b 2", "bob /b 2", "ann /a 3", "ann /b 3"]
   expect reused_ids(audit_of(checked, findings))
