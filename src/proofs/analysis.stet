@@ -262,11 +262,6 @@ proof fn same_finds_give_same_figures(
   if Analysis(audit, compared, worth) returns first
       and Analysis(other, compared, worth) returns second {
     tallies_are_equal(first.overlap, audit, second.overlap, other, compared)
-    if first.outcome is :estimated(a) and second.outcome is :estimated(b) {
-      prove a.estimate.remaining == b.estimate.remaining
-      prove a.range == b.range
-      prove a.verdict == b.verdict
-    }
   }
 }
 
@@ -283,7 +278,4 @@ proof fn tallies_are_equal(
   claim first == second
 
   census.same_finds_give_same_counts(audit, other, compared)
-  prove every at, auditor in compared.keys() {
-    compared.has(auditor) and first.alone[at] == second.alone[at]
-  }
 }

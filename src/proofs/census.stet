@@ -32,11 +32,6 @@ proof fn reported_is_listed(audit: Audit, id: Text) {
 
   at = audit.findings.find_where(finding => is_same_defect(audit.duplicates, finding.defect, id))
     else return
-  prove is_listed(
-    audit.duplicates,
-    first_ids(audit.duplicates, audit.findings),
-    audit.findings[at].defect,
-  )
   listed_under_any_id(audit.duplicates, defects(audit), audit.findings[at].defect, id)
 }
 
@@ -92,7 +87,7 @@ proof fn counts_agree(
   sums_agree(duplicates, xs, ys, x => if f(x) { 1 } else { 0 }, y => if g(y) { 1 } else { 0 })
 }
 
-// The same, for a sum over all of an audit's defects.
+// A sum over an audit's defects can be taken over any list that names them instead.
 pub proof fn sum_of_defects(audit: Audit, f: fn(Text) -> Int, ids: [Text], g: fn(Text) -> Int) {
   require stand_for_defects(audit, ids)
   require every finding in audit.findings {
@@ -186,8 +181,8 @@ proof fn same_finders(audit: Audit, other: Audit, compared: Set<Text>, id: Text,
     same_defect_is_an_equivalence(audit.duplicates)
   }
 
-  finds_carry_over(audit, other, compared, id, other_id)
-  finds_carry_over(other, audit, compared, other_id, id)
+  finds_carry_over(audit, other, compared, id, other_id)  // Each audit has the other's finders,
+  finds_carry_over(other, audit, compared, other_id, id)  // so they have the same ones.
 }
 
 proof fn found_is_listed(audit: Audit, other: Audit, compared: Set<Text>) {
@@ -262,7 +257,7 @@ pub proof fn same_finds_give_same_counts(audit: Audit, other: Audit, compared: S
   }
 
   found_is_listed(audit, other, compared)
-  found_is_listed(other, audit, compared)
+  found_is_listed(other, audit, compared)  // The lists are matched up in both directions.
   prove every id: Text, other_id: Text {
     if is_same_defect(duplicates, id, other_id) {
       is_found(audit, compared, id) == is_found(other, compared, other_id)
