@@ -20,11 +20,14 @@
 ## Other rules
 - Auditors, defect ids, categories and column names ignore case, and the first spelling is shown.
   Pages have to match exactly. Spaces around any cell, and blank rows, are ignored.
+- A row that isn't blank has to have as many cells as the header. Two columns with the same name are
+  refused only if that column is read.
 - A finding by an auditor who isn't in the checked file is refused, as is a duplicate with an id that
   nobody reported.
 - A finding doesn't imply that its page was checked. One on a page that its auditor didn't list gets
   a warning.
-- Duplicates chain: if A is B and B is C, all three are one defect.
+- Duplicates chain: if A is B and B is C, all three are one defect, even if B was only reported on a
+  page that's left out.
 - An id that several auditors use, no two of them on the same page, is one defect, and gets a warning.
 - A defect's category is the one that most auditors gave it on the shared pages, or on a tie the first
   in the alphabet. A dispute gets a warning.

@@ -49,20 +49,37 @@ Undeclared duplicates make it run high.
 
 ## What's proved, and what's tested
 
-Proved, for every call that returns:
-- Findings that were declared duplicates get the same id, and merging changes nothing else in a finding.
-- A compared auditor counts once as a defect's finder if they reported it, however often, on a page
-  that every compared auditor checked. Otherwise they don't count.
-- There's an estimate exactly when some defect has two or more finders.
-- The total for the shared pages is never below the distinct defects that anyone found there, and the
-  total with the other pages is never below all the distinct defects found.
-- The main estimator follows its formula for the counts that it's given.
-- The categories' shares are never negative, and add up to the remainder.
-- The verdict is "not worthwhile" only if the overlap isn't thin and a review wouldn't pay even at the
-  top of the range that it's given.
+The proofs start with the audit as it was read from the files, and the choice of auditors. They end
+with the figures that the report is made from, in [src/analysis.stet](src/analysis.stet).
+[src/census.stet](src/census.stet) says what each count means. For every run that doesn't panic:
 
-Only tested: reading the files, that unrelated defects stay apart, counting f1, f2 and Zi, the
-cross-checks, the range, each category's share, the warnings, and the printed report, including its
-advice when there's no total. The printed totals are compared with a separate slow model on 800
-random audits. On simulated sites with 100 equally hard defects, the totals average within 3 of that,
-and at least 9 ranges in 10 hold the truth. Overflow is checked at run time.
+- Two findings are merged exactly when they have the same id, or a chain of declared duplicates joins
+  their ids. Merging changes nothing else in a finding.
+- A total is offered exactly when two compared auditors reported the same defect, each on a shared page.
+- The total is the distinct defects that anyone found on the shared pages plus the remainder, and is
+  never below them. The total with the other pages is never below all the distinct defects found.
+- f1, f2, each Zi and the number of repeat finds are those of the compared auditors' findings on the
+  shared pages, with each auditor counted once for each defect.
+- The remainder is R, rounded, less what only auditors outside the comparison found on the shared
+  pages, and at least 0. Both ends of the range come down by the same amount, to no less than 0.
+- Findings on a page that was left out can't move those counts, the remainder, the shared pages' total,
+  the range or the verdict, or decide whether there's a total. Nor can an auditor's repeat of a defect
+  that they reported on a shared page, under any of its ids. That holds for the same declared
+  duplicates: a chain of them can still run through an id that was only reported elsewhere.
+- The categories' found defects add up to those found on the shared pages. Their shares are never
+  negative, and add up to the remainder.
+- The two cross-checks follow their formulas for those counts.
+- The verdict is "worthwhile" exactly when a review's yield reaches `--worth`. It's "not worthwhile"
+  only if the overlap isn't thin and a review wouldn't pay even at the top of the range.
+
+Only tested:
+- Reading the files and the command line, including which names count as the same.
+- Printing: that each figure and verdict appears in its place, the scope and overlap tables, the
+  cautions, the warnings, calling a total a minimum, and the advice when there's no total.
+- The range before it's lowered, which is worked out in floating point. On simulated sites with 100
+  equally hard defects, the totals average within 3 of that, and at least 9 ranges in 10 hold the truth.
+- Which category a defect is in, each category's counts and the size of its share, and that left-out
+  pages and repeats don't move them.
+
+The printed overlap, totals, estimators and categories are compared with a separate slow model on 800
+random audits. Overflow, indexes and that at least two auditors are compared are checked at run time.

@@ -56,6 +56,7 @@ pub fn Analysis.new(submitted: Audit, compared: Set<Text>, worth: Threshold) -> 
       and figures.estimate.site_total() >= census.defects(submitted).size
   }
 
+  // Each total adds the remainder, and nothing else, to what was found.
   claim if result.outcome is :estimated(figures) {
     figures.estimate.total() == census.found(submitted, compared) + figures.estimate.remaining
       and figures.estimate.site_total()
@@ -69,6 +70,7 @@ pub fn Analysis.new(submitted: Audit, compared: Set<Text>, worth: Threshold) -> 
       and every share in figures.shares { share >= 0 }
   }
 
+  // The categories account for as many defects as were found.
   claim if result.outcome is :estimated(figures) {
     figures.categories.sum(category => category.found) == census.found(submitted, compared)
   }
@@ -119,7 +121,8 @@ fn conclude(merged: Audit, sample: Sample, overlap: Overlap, worth: Threshold) -
   })
 }
 
-// Adding, removing or changing findings on pages that were left out moves none of the figures.
+// Adding, removing or changing findings on pages that were left out moves none of the figures
+// that `have_same_figures` compares.
 pub proof fn left_out_pages_change_nothing(
   audit: Audit,
   other: Audit,
