@@ -223,3 +223,12 @@ test "the scope names the compared auditors, and each page that's left out" with
     expect says(outcome, "Not checked by /clean Bob /stray Ann, Bob Check the input")
   })
 }
+
+test "an auditor who reports a defect twice has one vote on its category" with scenarios {
+  findings = "Ann,/,d1,keys\nBob,/,d1,keys\nCy,/,d1,forms\nAnn,/,d1,forms\n"
+  with_tool(() => {
+    outcome = run_on("{two_auditors}Cy,/\n", findings, columns: with_category)
+    expect says(outcome, "Remaining keys 1 0 0 0 ")
+    expect says(outcome, "several categories (keys, forms), and counts under keys.")
+  })
+}
