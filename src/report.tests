@@ -261,3 +261,20 @@ test "damaged findings are refused, or give a report that's safe for a terminal"
     }
   }
 }
+
+test "a repeat moves no figure, whatever id, page and category it's reported under" (seed: u32) {
+  var rng = random.new(seed)
+  world = random_world(edit rng)
+
+  // Each repeat has a new id, and so any category, and is declared a duplicate of the first report.
+  var repeated = copy world
+  for at, (auditor, page, id) in world.findings {
+    checkers = world.checked.count(((who, seen)) => seen == page and who < world.compared_count)
+    if checkers < world.compared_count { continue }
+    new_id = defect_count + at
+    repeated.findings.push((auditor, rng.below(page_count), new_id))
+    repeated.duplicates.push((new_id, id))
+  }
+
+  expect about_shared_pages(report_on(repeated)) == about_shared_pages(report_on(world))
+}
