@@ -30,7 +30,8 @@
   page that's left out.
 - An id that several auditors use, no two of them on the same page, is one defect, and gets a warning.
 - A defect's category is the one that most auditors gave it on the shared pages, or on a tie the first
-  in the alphabet. A dispute gets a warning.
+  in the alphabet. Only the first category that each auditor gave it there counts. A dispute gets a
+  warning, even one between an auditor's own reports.
 - What only auditors outside the comparison found on the shared pages counts as found, and comes off
   the remainder. If that uses it up, the total is called a minimum and has no range.
 - Estimates are rounded to whole defects, with a half rounded up. A review's yield is rounded down to

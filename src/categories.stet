@@ -14,24 +14,28 @@ pub data Category {
   has_overlap: Bool = false,
 }
 
-// For each defect that was given a category on these pages, the auditors who chose each one.
-pub fn votes(audit: Audit, pages: Set<Text>) -> Map<Text, Map<Text, Set<Text>>> {
-  var by_defect = Map<Text, Map<Text, Set<Text>>>()
+// Each auditor's one choice of category for a defect.
+pub type Votes = Map<Text, Text>
+
+// The votes on each defect that was given a category on these pages. An auditor's first choice
+// stands, so that reporting the defect again changes nothing.
+pub fn votes(audit: Audit, pages: Set<Text>) -> Map<Text, Votes> {
+  var by_defect = Map<Text, Votes>()
   for finding in audit.findings {
     if not pages.has(finding.page) { continue }
     category = finding.category else continue
-    by_defect
-      .get_or_insert(finding.defect, Map())
-      .get_or_insert(category, Set())
-      .add(finding.auditor)
+    edit choices = by_defect.get_or_insert(finding.defect, Map())
+    if not choices.has(finding.auditor) { choices[finding.auditor] = category }
   }
 
   by_defect
 }
 
 // The category that the most auditors chose. A tie goes to the first in the alphabet.
-pub fn winner(voters: Map<Text, Set<Text>>) -> Text {
-  voters.keys().min_by(name => (-voters[name].size, unicode.name_key(name)))
+pub fn winner(choices: Votes) -> Text {
+  var counts = Map<Text, Int>()
+  for _, category in choices { counts.increment(category) }
+  counts.keys().min_by(name => (-counts[name], unicode.name_key(name)))
     else panic("a defect is only listed once it has a vote")
 }
 
@@ -46,7 +50,7 @@ pub fn tabulate(audit: Audit, sample: Sample) -> List<Category> {
   for defect in defects {
     invariant by_name.values().sum(category => category.found) == defects.size - _rest.size()
 
-    name: Text = if by_defect.get(defect) is some(voters) { winner(voters) } else { uncategorized }
+    name: Text = if by_defect.get(defect) is some(cast) { winner(cast) } else { uncategorized }
     finder_count = sample.finders.get(defect)?.size else 0
     edit category = by_name.get_or_insert(name, Category { name })
     category.found += 1

@@ -76,9 +76,10 @@ fn model_of(world: World) -> Model {
   for defect in 0..defect_count {
     reports = usable.filter(finding => group[finding.2] == defect)
     if reports.is_empty() { continue }
-    votes = List.filled_by(3, kind => {
-      Set.of(reports.filter(finding => finding.2 % 3 == kind).map(finding => finding.0)).size
-    })
+    var votes = List.filled(3, 0)
+    for at, (auditor, _, id) in reports {
+      if reports[..at].all(earlier => earlier.0 != auditor) { votes[id % 3] += 1 }
+    }
 
     defects.push(ModelDefect {
       finders: auditors.filter(auditor => reports.any(finding => finding.0 == auditor)),

@@ -31,10 +31,19 @@ pub fn reused_ids(audit: Audit) -> List<Text> {
   })
 }
 
+// This takes in an auditor's second choice, which has no vote.
 pub fn disputed_categories(audit: Audit, pages: Set<Text>) -> List<Text> {
-  disputes = categories.votes(audit, pages).filter((_, voters) => voters.size >= 2)
-  disputes.map((defect, voters) => {
-    "\"{defect}\" was given several categories ({voters.keys().join(", ")}), and counts under "
-      + "{categories.winner(voters)}."
+  var given = Map<Text, Set<Text>>()
+  for finding in audit.findings {
+    if pages.has(finding.page) and finding.category is some(category) {
+      given.get_or_insert(finding.defect, Set()).add(category)
+    }
+  }
+
+  given.retain((_, names) => names.size >= 2)
+  votes = categories.votes(audit, pages)
+  given.map((defect, names) => {
+    "\"{defect}\" was given several categories ({names.keys().join(", ")}), and counts under "
+      + "{categories.winner(votes[defect])}."
   })
 }
