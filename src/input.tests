@@ -63,3 +63,14 @@ test "case and spaces are ignored beyond ASCII, and a checked page keeps its cas
   expect read_audit("auditor,page\nÉva,/Help\n", findings)
     == audit_of(["Éva /Help"], ["Éva /Help Ü1", "Éva /Help Ü1"])
 }
+
+test "commas in another column don't hide a file's separator" {
+  with_tools =
+    "auditor;page;Browser, screen reader, OS, version\nAnn;/;Firefox, NVDA, Windows, 11\n"
+  expect read_audit(with_tools, header) == audit_of(["Ann /"], [])
+}
+
+test "spaces around a quoted cell are ignored" {
+  expect read_audit(checked, "{header}Ann, \"/\",\"d1\" \n")
+    == audit_of(["Ann /", "Bob /"], ["Ann / d1"])
+}
