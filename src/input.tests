@@ -1,3 +1,4 @@
+import random
 import ./helpers { audit_of }
 
 const checked = "auditor,page\nAnn,/\nBob,/\n"
@@ -73,4 +74,43 @@ test "commas in another column don't hide a file's separator" {
 test "spaces around a quoted cell are ignored" {
   expect read_audit(checked, "{header}Ann, \"/\",\"d1\" \n")
     == audit_of(["Ann /", "Bob /"], ["Ann / d1"])
+}
+
+// Writes the cells as a person or a spreadsheet might, with or without spaces and needless quotes.
+fn written_row(edit rng: random.Rng, cells: [Text], separator: Str) -> Text {
+  written = cells.map(cell => {
+    is_quoted = [separator, "\"", "\n"].any(special => cell.contains(special)) or rng.chance(0.2)
+    body: Text = if is_quoted { "\"{cell.replace("\"", "\"\"")}\"" } else { cell }
+    " ".repeat(rng.below(2)) + body + " ".repeat(rng.below(2))
+  })
+
+  written.join(separator) + if rng.chance(0.5) { "\n" } else { "\r\n" }
+}
+
+fn awkward_text(edit rng: random.Rng) -> Text {
+  marks = [",", ",", ";", ";", "\t", "|", " ", "\"", "\n"]
+  "x" + List.filled_by(rng.below(8), _ => "{marks[rng.below(marks.size)]}x").join("")
+}
+
+test "findings read back the same, however their file is laid out" (seed: u32) {
+  var rng = random.new(seed), order = [0, 1, 2, 3]
+  rng.shuffle(edit order)
+  findings = List.filled_by(rng.below(4), _ => {
+    Finding {
+      auditor: "Ann",
+      page: awkward_text(edit rng),
+      defect: awkward_text(edit rng),
+      category: none,
+    }
+  })
+
+  var rows: List<List<Text>> = [["auditor", "page", "defect", awkward_text(edit rng)]]
+  for finding in findings {
+    rows.push([finding.auditor, finding.page, finding.defect, awkward_text(edit rng)])
+  }
+
+  rows.insert(rng.below(rows.size + 1), ["", "", "", ""])
+  separator = each(",", ";", "\t")
+  lines = rows.map(row => written_row(edit rng, order.map(at => row[at]), separator))
+  expect read_audit(checked, each("", "\u{feff}") + lines.join("")).findings == findings
 }
