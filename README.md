@@ -17,8 +17,8 @@ That prints [example/report.txt](example/report.txt), which includes:
 
 ## Input
 
-The files are UTF-8 CSV with a header row, separated by commas, semicolons or tabs. Other columns
-are ignored.
+The files are UTF-8 CSV with a header row, separated by commas, semicolons, tabs or bars. Other
+columns are ignored.
 
 | File | Columns | One row for |
 |-|-|-|

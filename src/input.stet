@@ -81,10 +81,11 @@ fn each_row(
   optional: [Str] = [],
   handle: fn(Row) fails BadInput,
 ) {
+  separator = separator_of(text, columns)
+  strict = trim_around_quotes(text, separator)
   {
-    var reader = csv.reader(text, separator_of(text))
-    _ = next_filled_row(edit reader)
-    names = reader.row.map(name => unicode.name_key(name))
+    var reader = csv.reader(strict, separator)
+    names = read_header(edit reader)
     Row { source, names, reader }.check_header(columns, optional)
     while next_filled_row(edit reader) {
       row = Row { source, names, reader }
@@ -99,11 +100,26 @@ fn each_row(
   }
 }
 
-// A line of spaces would throw the guess off. It only needs the first rows, so the rest isn't
-// copied.
-fn separator_of(text: Str) -> csv.Separator {
-  start = text.first_bytes(100_000)
-  csv.guess_separator(start.lines().filter(line => not line.is_blank()).join("\n"))
+const separators: List<csv.Separator> = [',', ';', '\t', '|']
+
+// The separator that finds the most of these columns in the header, or failing that, the most
+// cells. Only the start of the text is copied for each try.
+fn separator_of(text: Str, columns: [Str]) -> csv.Separator {
+  separators.min_by(separator => {
+    start = trim_around_quotes(text.first_bytes(100_000), separator)
+    var reader = csv.reader(start, separator)
+    names = read_header(edit reader) catch _ { [] }  // Quotes are misplaced if it's the wrong one.
+    (-columns.count(column => names.has(column)), -names.size)
+  }) else panic("there are separators to try")
+}
+
+fn trim_around_quotes(text: Str, separator: csv.Separator) -> Text {
+  csv.repair(text, separator, csv.Leniency { trim_around_quotes: true })
+}
+
+fn read_header(edit reader: csv.Reader) -> List<Text> {
+  _ = next_filled_row(edit reader)
+  reader.row.map(name => unicode.name_key(name))
 }
 
 fn Row.check_header(self, columns: [Str], optional: [Str]) {

@@ -35,6 +35,11 @@ test "a mistake is refused, with its line" {
     ("{header}Anne,/,d1\n", 2, "\"Anne\" has no checked pages listed"),
     ("{header}Ann,/\n", 2, "a row has a different number of cells than the header"),
     ("{header} \nAnn,/,d1,x\n", 3, "a row has a different number of cells than the header"),
+    ("{header}Ann,/,d\"1\n", 2, "an unquoted cell contains a quote"),
+    ("{header}Ann,/,\"d\" 1\n", 2, "there's text after a cell's closing quote"),
+    ("{header}Ann,/, \"d1\nBob,/,d2\n", 2, "a quote isn't closed"),
+    ("\"who\";\"where\"\n", 1, "there's no \"auditor\" column"),
+    ("auditor;page;a, b, c, d\n", 1, "there's no \"defect\" column"),
     (",,\n", 1, "there's no \"auditor\" column"),
     ("\nauditor,page,defect,Defect\n", 2, "two columns have the same name"),
     ("auditor,page,defect,category,Category\n", 1, "two columns have the same name"),
@@ -110,7 +115,7 @@ test "findings read back the same, however their file is laid out" (seed: u32) {
   }
 
   rows.insert(rng.below(rows.size + 1), ["", "", "", ""])
-  separator = each(",", ";", "\t")
+  separator = each(",", ";", "\t", "|")
   lines = rows.map(row => written_row(edit rng, order.map(at => row[at]), separator))
   expect read_audit(checked, each("", "\u{feff}") + lines.join("")).findings == findings
 }
