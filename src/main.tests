@@ -232,3 +232,14 @@ test "an auditor who reports a defect twice has one vote on its category" with s
     expect says(outcome, "several categories (keys, forms), and counts under keys.")
   })
 }
+
+test "an invisible character makes neither a second defect nor an overlap" with scenarios {
+  with_tool(() => {
+    expect says(
+      run_on(two_auditors, "Ann,/,d1\nAnn,/,d1\u{200b}\nBob,/,d1\n"),
+      "Distinct defects found 1 ",
+    )
+    expect run_on(two_auditors, "Ann,/,\u{200b}\nBob,/,\u{200b}\n")
+      == refusal(1, `findings file, line 2: the "defect" cell is blank`)
+  })
+}
