@@ -119,3 +119,25 @@ test "findings read back the same, however their file is laid out" (seed: u32) {
   lines = rows.map(row => written_row(edit rng, order.map(at => row[at]), separator))
   expect read_audit(checked, each("", "\u{feff}") + lines.join("")).findings == findings
 }
+
+test "no character that can't be seen changes what's read" {
+  for code in 0..=0xe0fff {
+    mark = Char.of(u32(code)) else continue
+    if not unicode.is_default_ignorable(mark) { continue }
+
+    // It goes around every cell, and inside each but the page.
+    audit = read_audit(
+      "~\n~audi~tor~,~pa~ge~\nAnn,~ /~\n~,~\n~A~nn ~,/\n".replace("~", "{mark}"),
+      "auditor,page,defect,category\nAnn,/,d1,keys\n~A~nn,~/~,d~1~,~ke~ys\nAnn,/,~d2,~\n".replace(
+        "~",
+        "{mark}",
+      ),
+      "defect,same_as\n~d~2~,~d~1~\n".replace("~", "{mark}"),
+    )
+
+    expect audit == Audit {
+      ..audit_of(["Ann /"], ["Ann / d1 keys", "Ann / d1 keys", "Ann / d2"]),
+      duplicates: [Duplicate { defect: "d2", same_as: "d1" }],
+    }
+  }
+}
