@@ -18,8 +18,9 @@
 6. A client is never told to stop reviewing when the findings give no estimate.
 
 ## Other rules
-- Auditors, defect ids, categories and column names ignore case, and the first spelling is shown.
-  Pages have to match exactly. Spaces around any cell, and blank rows, are ignored.
+- Auditors, defect ids, categories and column names ignore case and invisible characters, and the
+  first spelling is shown. Pages have to match exactly. Spaces and invisible characters at either end
+  of any cell, and blank rows, are ignored.
 - A row that isn't blank has to have as many cells as the header. Two columns with the same name are
   refused only if that column is read.
 - A finding by an auditor who isn't in the checked file is refused, as is a duplicate with an id that

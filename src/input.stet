@@ -47,20 +47,28 @@ fn reported_defect(row: Row, column: Str, defects: Spellings) -> Text {
   defects.find(id) else fail row.problem("nobody reported a defect \"{id}\"")
 }
 
-// Gives names that differ only in case the spelling that came first. Pages don't go through this,
-// since case can matter in a URL.
-type Spellings { by_key: Map<Text, Text> = Map() }
-
-fn Spellings.add(edit self, name: Str) -> Text {
-  @by_key.get_or_insert(unicode.name_key(name), name)
+// Two names have the same key if they differ only in case, in spaces at either end, or in
+// characters that can't be seen, which often come along with pasted text.
+pub fn name_key(name: Str) -> Text {
+  unicode.name_key(unicode.split_where(name, unicode.is_default_ignorable).join(""))
 }
 
-fn Spellings.find(self, name: Str) -> Text? { @by_key.get(unicode.name_key(name)) }
+fn trim(cell: Str) -> Str {
+  unicode.trim_where(cell, char => char.is_space() or unicode.is_default_ignorable(char))
+}
+
+// Gives names with the same key the spelling that came first. Pages don't go through this, since
+// case can matter in a URL.
+type Spellings { by_key: Map<Text, Text> = Map() }
+
+fn Spellings.add(edit self, name: Str) -> Text { @by_key.get_or_insert(name_key(name), name) }
+
+fn Spellings.find(self, name: Str) -> Text? { @by_key.get(name_key(name)) }
 
 type Row { source: Source, names: [Text], reader: read csv.Reader }
 
 fn Row.optional(self, column: Str) -> Str? {
-  cell = unicode.trim(@reader.row[try @names.find_where(name => name == column)])
+  cell = trim(@reader.row[try @names.find_where(name => name == column)])
   if cell.is_empty() { none } else { cell }
 }
 
@@ -119,7 +127,7 @@ fn trim_around_quotes(text: Str, separator: csv.Separator) -> Text {
 
 fn read_header(edit reader: csv.Reader) -> List<Text> {
   _ = next_filled_row(edit reader)
-  reader.row.map(name => unicode.name_key(name))
+  reader.row.map(name => name_key(name))
 }
 
 fn Row.check_header(self, columns: [Str], optional: [Str]) {
@@ -135,7 +143,7 @@ fn Row.check_header(self, columns: [Str], optional: [Str]) {
 // Skips rows whose cells are all blank, which spreadsheets often export.
 fn next_filled_row(edit reader: csv.Reader) -> Bool {
   while reader.next() {
-    if not reader.row.all(cell => cell.is_blank()) { return true }
+    if not reader.row.all(cell => trim(cell).is_empty()) { return true }
   }
 
   false

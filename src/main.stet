@@ -2,7 +2,6 @@
 import cli
 import io
 import system
-import unicode
 import ./advice { Threshold }
 import ./audit { Audit }
 import ./input
@@ -44,7 +43,7 @@ fn read_audit(options: Options) -> Audit {
 }
 
 fn find_auditor(auditors: [Text], name: Str) -> Text {
-  auditors.first_where(auditor => unicode.name_key(auditor) == unicode.name_key(name))
+  auditors.first_where(auditor => input.name_key(auditor) == input.name_key(name))
     else fail Failure { exit_code: exit_cannot_start, message: "there's no auditor \"{name}\"" }
 }
 
