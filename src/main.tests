@@ -243,3 +243,12 @@ test "an invisible character makes neither a second defect nor an overlap" with 
       == refusal(1, `findings file, line 2: the "defect" cell is blank`)
   })
 }
+
+test "files that were joined with their headers don't gain an auditor or a defect" with scenarios {
+  checked = "Ann,/\nauditor,page\nBob,/\n"
+  findings = "Ann,/,d1\nauditor,page,defect\nBob,/,d1\n"
+  with_tool(() => {
+    expect run_on(checked, findings)
+      == refusal(1, "checked file, line 3: this row repeats the header")
+  })
+}
