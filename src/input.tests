@@ -141,3 +141,35 @@ test "no character that can't be seen changes what's read" {
     }
   }
 }
+
+test "a second header is never read as data, in any file or any order of columns" (seed: u32) {
+  var rng = random.new(seed)
+  var files: List<Text> = [
+    "auditor,page,note\nAnn,/,\n",
+    "auditor,page,defect,category\nAnn,/,defect,\nAnn,/,same_as,\n",
+    "defect,same_as\n",
+  ]
+
+  at = each(0..3)
+  lines = files[at].lines()
+  var columns = lines[0].split(',').map(name => " {name.upper_ascii()}")
+  rng.shuffle(edit columns)
+  expected = BadInput {
+    source: Source.all[at],
+    line: lines.size + 1,
+    message: "this row repeats the header",
+  }
+
+  files[at] += "\u{feff}{columns.join(",")}\n"
+  _ = read_audit(files[0], files[1], files[2]) catch e {
+    expect e == expected
+    return
+  }
+
+  panic("it was accepted")
+}
+
+test "a row isn't a header just because some of its cells are columns' names" {
+  expect read_audit("auditor,page,role\nAnn,page,auditor\nAuditor,/,page\n", header)
+    == audit_of(["Ann page", "Auditor /"], [])
+}
