@@ -22,7 +22,8 @@
   first spelling is shown. Pages have to match exactly. Spaces and invisible characters at either end
   of any cell, and blank rows, are ignored.
 - A row that isn't blank has to have as many cells as the header. Two columns with the same name are
-  refused only if that column is read.
+  refused only if that column is read. A row whose required cells are all columns' names is refused,
+  as a second header.
 - A finding by an auditor who isn't in the checked file is refused, as is a duplicate with an id that
   nobody reported.
 - A finding doesn't imply that its page was checked. One on a page that its auditor didn't list gets

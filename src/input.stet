@@ -101,6 +101,7 @@ fn each_row(
         fail row.problem("a row has a different number of cells than the header")
       }
 
+      if row.is_header(columns) { fail row.problem("this row repeats the header") }
       handle(row)
     }
   } catch csv.ParseError(e) {
@@ -138,6 +139,12 @@ fn Row.check_header(self, columns: [Str], optional: [Str]) {
   if (columns + optional).any(column => @names.count(name => name == column) > 1) {
     fail @problem("two columns have the same name")
   }
+}
+
+// Joining files leaves their headers in. Skipping one isn't safe, since its columns may be in
+// another order.
+fn Row.is_header(self, columns: [Str]) -> Bool {
+  columns.all(column => @optional(column) is some(cell) and @names.has(name_key(cell)))
 }
 
 // Skips rows whose cells are all blank, which spreadsheets often export.
