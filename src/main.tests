@@ -252,3 +252,17 @@ test "files that were joined with their headers don't gain an auditor or a defec
       == refusal(1, "checked file, line 3: this row repeats the header")
   })
 }
+
+test "a file isn't dropped because its option was given twice" with scenarios {
+  (options, name) = each(
+    ("--duplicates same.csv --duplicates none.csv", "--duplicates"),
+    ("--checked checked.csv", "--checked"),
+  )
+
+  with_tool(() => {
+    write_file("same.csv", "defect,same_as\nb1,a1\n")
+    write_file("none.csv", "defect,same_as\n")
+    outcome = run_on(two_auditors, "Ann,/,a1\nBob,/,b1\n", options)
+    expect outcome.exit_code == 2 and outcome.stderr.contains("{name} was given twice")
+  })
+}
