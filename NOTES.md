@@ -24,6 +24,7 @@
 - A row that isn't blank has to have as many cells as the header. Two columns with the same name are
   refused only if that column is read. A row whose required cells are all columns' names is refused,
   as a second header.
+- Only `--auditor` may be given more than once.
 - A finding by an auditor who isn't in the checked file is refused, as is a duplicate with an id that
   nobody reported.
 - A finding doesn't imply that its page was checked. One on a page that its auditor didn't list gets

@@ -67,7 +67,7 @@ fn run(options: Options) {
 }
 
 fn main() -> u8 {
-  options = cli.read<Options>("undiscovered") catch e { return cli.report(e) }
+  options = cli.read<Options>("undiscovered", reject_repeats: true) catch e { return cli.report(e) }
   run(options) catch failure {
     return io.report(failure.exit_code, "undiscovered: {system.unquoted_line(failure.message)}")
   }
