@@ -266,3 +266,29 @@ test "a file isn't dropped because its option was given twice" with scenarios {
     expect outcome.exit_code == 2 and outcome.stderr.contains("{name} was given twice")
   })
 }
+
+test "advice to stop doesn't cover the pages that were left out" with scenarios {
+  findings = List.filled_by(7, id => "Ann,/,{id}\nBob,/,{id}\n").join("")
+  with_tool(() => {
+    expect says(
+      run_on("{two_auditors}Ann,/a\nAnn,/b\n", "{findings}Ann,/a,x\n"),
+      "is not worthwhile, unless it uses a different method. That's only for the shared pages. "
+        + "The 2 pages left out may still need one.",
+    )
+  })
+}
+
+test "a client is only told to compare fewer auditors if they can" with scenarios {
+  with_tool(() => {
+    expect says(run_on("Ann,/a\nBob,/b\n", ""), "Have the auditors check the same pages.")
+    expect says(run_on("Ann,/a\nBob,/b\nCy,/b\n", ""), "or compare fewer of them with --auditor.")
+  })
+}
+
+test "pages aren't said to be clear when an outside auditor found defects there" with scenarios {
+  with_tool(() => {
+    outcome = run_on("{two_auditors}Cy,/\n", "Cy,/,d1\n", "--auditor Ann --auditor Bob")
+    expect not says(outcome, "may be clear")
+    expect says(outcome, "because only auditors outside the comparison found defects")
+  })
+}
