@@ -39,6 +39,9 @@ pub fn Analysis.new(submitted: Audit, compared: Set<Text>, worth: Threshold) -> 
   claim (result.outcome is :estimated(_)) == result.overlap.exists()
   claim (result.outcome is :estimated(_)) == census.has_overlap(submitted, compared)
 
+  // "Nothing was found" is never the reason if anyone found a defect on the shared pages.
+  claim if result.outcome is :no_estimate(:nothing_found) { census.found(submitted, compared) == 0 }
+
   // The remainder is Chao's estimate from those counts, less what only other auditors found.
   claim if result.outcome is :estimated(figures) {
     missed = unequal_skill(result.overlap)

@@ -12,6 +12,10 @@ data World {
   duplicates: List<(Int, Int)>,
 }
 
+fn World.is_shared(self, page: Int) -> Bool {
+  @checked.count(((auditor, seen)) => seen == page and auditor < @compared_count) == @compared_count
+}
+
 const page_count = 4
 const defect_count = 24
 
@@ -218,6 +222,32 @@ test "the printed figures match a slow model" {
   expect 100 <= estimates <= 700  // Each outcome was tried at least 100 times.
 }
 
+test "the advice says no more than the findings support" {
+  var rng = random.new(2), verdicts_to_stop = Set<Bool>()
+  for _ in 0..400 {
+    var world = random_world(edit rng)
+
+    // Now and then the compared auditors agree on everything, so that a review wouldn't pay.
+    if rng.chance(0.2) {
+      world.findings = world.findings.flat_map(((_, page, id)) => {
+        List.filled_by(world.compared_count, auditor => (auditor, page, id))
+      })
+    }
+
+    prose = report_on(world).words().list().join(" ")
+    pages = Set.of(world.checked.map(pair => pair.1) + world.findings.map(finding => finding.1))
+    left_out = pages.count(page => not world.is_shared(page))
+    says_stop = prose.contains("not worthwhile")
+    if says_stop { verdicts_to_stop.add(left_out > 0) }
+    expect prose.contains("The {left_out.with_noun("page")} left out may still need one.")
+      == (says_stop and left_out > 0)
+    expect prose.contains("may be clear")
+      == (left_out < pages.size and model_of(world).defects.is_empty())
+  }
+
+  expect verdicts_to_stop.size == 2  // They came both with and without pages left out.
+}
+
 test "repeating a finding changes nothing in the report" (seed: u32) {
   var rng = random.new(seed)
   world = random_world(edit rng)
@@ -270,8 +300,7 @@ test "a repeat moves no figure, whatever id, page and category it's reported und
   // Each repeat has a new id, and so any category, and is declared a duplicate of the first report.
   var repeated = copy world
   for at, (auditor, page, id) in world.findings {
-    checkers = world.checked.count(((who, seen)) => seen == page and who < world.compared_count)
-    if checkers < world.compared_count { continue }
+    if not world.is_shared(page) { continue }
     new_id = defect_count + at
     repeated.findings.push((auditor, rng.below(page_count), new_id))
     repeated.duplicates.push((new_id, id))
