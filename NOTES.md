@@ -15,7 +15,8 @@
 3. Only pages that every compared auditor checked enter the estimate.
 4. With no overlap at all, no total is offered.
 5. The remainders by category add up to the overall remainder.
-6. A client is never told to stop reviewing when the findings give no estimate.
+6. A client is never told to stop reviewing when the findings give no estimate. So advice to stop says
+   that it doesn't cover any pages that were left out.
 
 ## Other rules
 - Auditors, defect ids, categories and column names ignore case and invisible characters, and the

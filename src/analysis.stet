@@ -91,11 +91,8 @@ pub fn Analysis.new(submitted: Audit, compared: Set<Text>, worth: Threshold) -> 
   proof finders_match_census(submitted, merged, compared, sample.finders)
   proof counts_are_right(submitted, compared, sample.finders)
   proof overlap_is_real(submitted, merged, compared, sample.finders)
-  proof if outcome is :estimated(_) {
-    found_is_right(submitted, merged, compared, merged.defects_on(sample.pages))
-    found_on_site_is_right(submitted, merged, merged.defects())
-  }
-
+  proof found_is_right(submitted, merged, compared, merged.defects_on(sample.pages))
+  proof if outcome is :estimated(_) { found_on_site_is_right(submitted, merged, merged.defects()) }
   Analysis { merged, sample, overlap, outcome }
 }
 

@@ -11,11 +11,12 @@ pub data Estimate {
   found_on_site: Size,    // Distinct defects that anyone found on any page.
 }
 
-pub type NoEstimate = no_shared_pages | nothing_found | no_overlap
+pub type NoEstimate = no_shared_pages | nothing_found | only_others_found | no_overlap
 
 pub fn Estimate.new(audit: Audit, sample: Sample) -> Estimate {
   // There's an estimate exactly when two auditors found the same defect.
   claim succeeds == any _, found_by in sample.finders { found_by.size >= 2 }
+  claim if fails NoEstimate.nothing_found { audit.defects_on(sample.pages).is_empty() }
 
   // No total is below what was found, by the compared auditors or by anyone else.
   claim if succeeds { result.total() >= sample.finders.size }
@@ -34,10 +35,10 @@ pub fn Estimate.new(audit: Audit, sample: Sample) -> Estimate {
   }
 
   overlap = Overlap(sample)
-  if not overlap.exists() { fail why_none(sample) }
+  found = audit.defects_on(sample.pages).size
+  if not overlap.exists() { fail why_none(sample, found) }
 
   // The estimator counts what the compared auditors missed, and others may have found some of that.
-  found = audit.defects_on(sample.pages).size
   found_by_others = found - overlap.found
   remaining = max(estimators.unequal_skill(overlap) - found_by_others, 0)
   Estimate { found, found_by_others, remaining, found_on_site: audit.defects().size }
@@ -51,7 +52,8 @@ pub fn Estimate.total(self) -> Int { @found + @remaining }
 
 pub fn Estimate.site_total(self) -> Int { @found_on_site + @remaining }
 
-fn why_none(sample: Sample) -> NoEstimate {
+fn why_none(sample: Sample, found: Size) -> NoEstimate {
   if sample.pages.is_empty() { return :no_shared_pages }
-  if sample.finders.is_empty() { :nothing_found } else { :no_overlap }
+  if found == 0 { return :nothing_found }
+  if sample.finders.is_empty() { :only_others_found } else { :no_overlap }
 }

@@ -20,12 +20,13 @@ pub fn write(submitted: Audit, compared: Set<Text>, worth: Threshold) -> Text {
     overlap_section(sample, overlap),
   ]
 
+  pages_left_out = merged.pages().size - sample.pages.size
   conclusions: List<Text> = match outcome {
-    :no_estimate(reason) => no_estimate_sections(reason)
+    :no_estimate(reason) => no_estimate_sections(reason, compared.size)
     :estimated(figures) => [
       estimate_section(figures.estimate, figures.range, overlap),
       category_section(figures.categories, figures.shares),
-      advice_section(figures, overlap, worth),
+      advice_section(figures, overlap, worth, pages_left_out),
     ]
   }
 
@@ -82,15 +83,20 @@ fn auditor_table(sample: Sample, overlap: Overlap) -> Text {
   grid(rows, sample.auditors.size + 2)
 }
 
-fn no_estimate_sections(reason: NoEstimate) -> List<Text> {
+fn no_estimate_sections(reason: NoEstimate, auditor_count: Size) -> List<Text> {
   (why, next_step) = match reason {
     :no_shared_pages => (
       "no page was checked by every compared auditor",
-      "Have the auditors check the same pages, or compare fewer of them with --auditor.",
+      "Have the auditors check the same pages"
+        + if auditor_count > 2 { ", or compare fewer of them with --auditor." } else { "." },
     )
     :nothing_found => (
       "the compared auditors found nothing on the shared pages",
       "The pages may be clear, or the auditors may share a blind spot.",
+    )
+    :only_others_found => (
+      "only auditors outside the comparison found defects on the shared pages",
+      "The compared auditors missed them all, so more may remain.",
     )
     :no_overlap => (
       "no two of the compared auditors found the same defect on the shared pages",
@@ -176,11 +182,17 @@ fn category_section(listed: [Category], shares: [Int]) -> Text {
   section("Likely remainder by category", [grid(rows, 4), if shares.has(0) { caution } else { "" }])
 }
 
-fn advice_section(figures: Conclusions, overlap: Overlap, worth: Threshold) -> Text {
+fn advice_section(
+  figures: Conclusions,
+  overlap: Overlap,
+  worth: Threshold,
+  pages_left_out: Int,
+) -> Text {
   Conclusions { estimate, range, verdict, .. } = figures
   conclusion = match verdict {
     :worthwhile => "is worthwhile."
-    :not_worthwhile => "is not worthwhile, unless it uses a different method."
+    :not_worthwhile =>
+      "is not worthwhile, unless it uses a different method.{limit_of_stop(pages_left_out)}"
     :unclear(:overtaken) => "may be worthwhile. Compare all of the auditors to find out."
     :unclear(:thin_overlap) => "may be worthwhile. The overlap is too thin to rule it out."
     :unclear(:wide_range) => "may be worthwhile, if the remainder is toward the top of its range."
@@ -193,4 +205,10 @@ fn advice_section(figures: Conclusions, overlap: Overlap, worth: Threshold) -> T
     paragraph("Another review {conclusion}"),
     if estimate.is_overtaken() { "" } else { paragraph(forecast) },
   ])
+}
+
+fn limit_of_stop(pages_left_out: Int) -> Text {
+  if pages_left_out == 0 { return "" }
+  " That's only for the shared pages. "
+    + "The {pages_left_out.with_noun("page")} left out may still need one."
 }
