@@ -8,6 +8,21 @@
   category without overlap still gets a share of the remainder, marked as a guess.
 - **When is another review worthwhile?** The spec gives no costs. It's taken to be when the review
   should find at least one new defect, and the user can raise that number.
+- **Should a category's share allow for a specialist?** The overall remainder allows for unequal
+  skill, but the shares take every lone find alike. If Ann finds 25 form defects and Bob 5 of those,
+  forms alone get a remainder of 0, yet beside a balanced category they can get 9 of 11. Weighing by
+  each category's own Zi × Zj would mend that. But it's noisier for small categories, and gives nothing
+  to one that only a single auditor reported.
+- **Should advice to stop be harder to get with many auditors?** The yield never passes f1 / t, even at
+  the top of the range. So 8 auditors with one defect in common and one lone find each are told to stop,
+  with 28 of 37 defects thought to remain. The alternative is to allow for chance in f1 too, which would
+  seldom advise stopping at `--worth 1`.
+- **Is the same id from two auditors always one defect?** It's taken to be. So auditors who each number
+  their findings from 1 seem to agree, and get no warning where the pages match too. The alternative is
+  to keep each auditor's ids apart, and have every match declared.
+- **May a chain of duplicates run through a page that's left out?** It may, since the declarations say
+  that the defects are the same. Such a chain can be the only overlap. Cutting it would count one
+  defect as two.
 
 ## Rules that must always hold
 1. The estimated total is never below the number of distinct defects found.

@@ -45,7 +45,9 @@ found there by exactly one auditor, f2 by exactly two, and Zi by auditor i alone
 
 Read the remainder as a low estimate. It and its range run low if the overlap is thin, if the
 auditors conferred or used the same tool, or if some defects are much harder to find than others.
-Undeclared duplicates make it run high.
+Undeclared duplicates make it run high. A category's share runs high if one auditor is much better at
+that category than the others. Auditors who each number their findings from 1 will seem to agree, so
+give each one's ids a prefix, and declare the matches.
 
 ## What's proved, and what's tested
 
@@ -56,6 +58,7 @@ with the figures that the report is made from, in [src/analysis.stet](src/analys
 - Two findings are merged exactly when they have the same id, or a chain of declared duplicates joins
   their ids. Merging changes nothing else in a finding.
 - A total is offered exactly when two compared auditors reported the same defect, each on a shared page.
+  "Nothing was found" is never the reason for offering none if anyone found a defect there.
 - The total is the distinct defects that anyone found on the shared pages plus the remainder, and is
   never below them. The total with the other pages is never below all the distinct defects found.
 - f1, f2, each Zi and the number of repeat finds are those of the compared auditors' findings on the
@@ -75,7 +78,8 @@ with the figures that the report is made from, in [src/analysis.stet](src/analys
 Only tested:
 - Reading the files and the command line, including which names count as the same.
 - Printing: that each figure and verdict appears in its place, the scope and overlap tables, the
-  cautions, the warnings, calling a total a minimum, and the advice when there's no total.
+  cautions, the warnings, calling a total a minimum, the other reasons and the advice when there's no
+  total, and that advice to stop is limited to the shared pages.
 - The range before it's lowered, which is worked out in floating point. On simulated sites with 100
   equally hard defects, the totals average within 3 of that, and at least 9 ranges in 10 hold the truth.
 - Which category a defect is in, each category's counts and the size of its share, and that left-out
