@@ -72,8 +72,10 @@ with the figures that the report is made from, in [src/analysis.stet](src/analys
 - The categories' found defects add up to those found on the shared pages. Their shares are never
   negative, and add up to the remainder.
 - The two cross-checks follow their formulas for those counts.
+- A review's yield follows its formula, rounded down to a tenth.
 - The verdict is "worthwhile" exactly when a review's yield reaches `--worth`. It's "not worthwhile"
-  only if the overlap isn't thin and a review wouldn't pay even at the top of the range.
+  only if the overlap isn't thin, outside auditors haven't used up the remainder, and a review wouldn't
+  pay even at the top of the range.
 
 Only tested:
 - Reading the files and the command line, including which names count as the same.

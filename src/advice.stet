@@ -19,7 +19,7 @@ pub fn verdict(estimate: Estimate, range: Interval, overlap: Overlap, worth: Thr
   // the top of the range.
   claim (result is :not_worthwhile)
     == (overlap.recaptures >= 7
-      and not estimate.is_overtaken()
+      and (estimate.found_by_others == 0 or estimate.remaining > 0)
       and not reaches(overlap, estimate.remaining, worth)
       and not reaches(overlap, range.high, worth))
 
@@ -37,6 +37,16 @@ pub type Yield { tenths: Size }
 pub fn Yield.new(overlap: Overlap, remaining: Size) -> Yield {
   claim every worth: Threshold {
     (result.whole() >= worth) == reaches(overlap, remaining, worth)
+  }
+
+  // The tenths that the client is shown are right too.
+  spec exact_divisor = overlap.alone.size * remaining + overlap.once
+  claim if remaining == 0 {
+    result.tenths == 0
+  } else {
+    result.tenths * exact_divisor
+      <= 10 * remaining * overlap.once
+      < (result.tenths + 1) * exact_divisor
   }
 
   if remaining == 0 { return Yield { tenths: 0 } }
