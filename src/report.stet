@@ -191,8 +191,7 @@ fn advice_section(
   Conclusions { estimate, range, verdict, .. } = figures
   conclusion = match verdict {
     :worthwhile => "is worthwhile."
-    :not_worthwhile =>
-      "is not worthwhile, unless it uses a different method.{limit_of_stop(pages_left_out)}"
+    :not_worthwhile => "is not worthwhile, unless it uses a different method."
     :unclear(:overtaken) => "may be worthwhile. Compare all of the auditors to find out."
     :unclear(:thin_overlap) => "may be worthwhile. The overlap is too thin to rule it out."
     :unclear(:wide_range) => "may be worthwhile, if the remainder is toward the top of its range."
@@ -203,12 +202,13 @@ fn advice_section(
     + "A review counts as worthwhile if it finds at least {worth}."
   section("Advice", [
     paragraph("Another review {conclusion}"),
+    if verdict is :not_worthwhile { limit_of_stop(pages_left_out) } else { "" },
     if estimate.is_overtaken() { "" } else { paragraph(forecast) },
   ])
 }
 
 fn limit_of_stop(pages_left_out: Int) -> Text {
   if pages_left_out == 0 { return "" }
-  " That's only for the shared pages. "
-    + "The {pages_left_out.with_noun("page")} left out may still need one."
+  left_out = pages_left_out.with_noun("page")
+  paragraph("That's only for the shared pages. The {left_out} left out may still need one.")
 }

@@ -255,13 +255,25 @@ test "repeating a finding changes nothing in the report" (seed: u32) {
   expect report_on(World { ..world, findings: world.findings + repeats }) == report_on(world)
 }
 
-// The report from the overlap on, without the one paragraph that's about the other pages.
+// The report from the overlap on, without the two paragraphs that are about the other pages.
 fn about_shared_pages(report: Str) -> List<Text> {
   blocks = (report.cut_text("Overlap on the shared pages").1 else "").split_text("\n\n")
-  blocks.filter(block => not block.starts_with("  With the ")).map(block => "{block}")
+  blocks
+    .filter(
+      block => not block.starts_with("  With the ") and not block.starts_with("  That's only ")
+    )
+    .map(block => "{block}")
 }
 
 test "findings on a page that's left out change nothing about the shared pages" (seed: u32) {
+  check_left_out_page(seed)
+}
+
+test "a page that's left out doesn't change advice to stop reviewing the shared pages" {
+  check_left_out_page(each(1225829570, 3411556717))  // Few seeds give that advice.
+}
+
+fn check_left_out_page(seed: u32) {
   var rng = random.new(seed)
   world = random_world(edit rng)
 
