@@ -1,13 +1,6 @@
 # Notes
 
 ## Open questions
-- **Does the total cover the whole site?** The spec asks about "a site", but lets only the pages that
-  every compared auditor checked enter the estimate. So the total is for those pages, and isn't scaled
-  up. Defects found elsewhere are added to it, as found, on a line of their own.
-- **Does "no overlap, no total" apply to each category?** It's taken to mean the whole comparison. A
-  category without overlap still gets a share of the remainder, marked as a guess.
-- **When is another review worthwhile?** The spec gives no costs. It's taken to be when the review
-  should find at least one new defect, and the user can raise that number.
 - **Should a category's share allow for a specialist?** The overall remainder allows for unequal
   skill, but the shares take every lone find alike. If Ann finds 25 form defects and Bob 5 of those,
   forms alone get a remainder of 0, yet beside a balanced category they can get 9 of 11. Weighing by
@@ -17,12 +10,6 @@
   the top of the range. So 8 auditors with one defect in common and one lone find each are told to stop,
   with 28 of 37 defects thought to remain. The alternative is to allow for chance in f1 too, which would
   seldom advise stopping at `--worth 1`.
-- **Is the same id from two auditors always one defect?** It's taken to be. So auditors who each number
-  their findings from 1 seem to agree, and get no warning where the pages match too. The alternative is
-  to keep each auditor's ids apart, and have every match declared.
-- **May a chain of duplicates run through a page that's left out?** It may, since the declarations say
-  that the defects are the same. Such a chain can be the only overlap. Cutting it would count one
-  defect as two.
 
 ## Rules that must always hold
 1. The estimated total is never below the number of distinct defects found.
@@ -46,8 +33,12 @@
 - A finding doesn't imply that its page was checked. One on a page that its auditor didn't list gets
   a warning.
 - Duplicates chain: if A is B and B is C, all three are one defect, even if B was only reported on a
-  page that's left out.
-- An id that several auditors use, no two of them on the same page, is one defect, and gets a warning.
+  page that's left out. Such a chain may be the only overlap.
+- The same id is always one defect. If several auditors use it, no two of them on the same page, it
+  gets a warning.
+- The total covers the shared pages, and isn't scaled up. Defects found elsewhere are added to it, as
+  found, on a line of their own.
+- A category without overlap gets a share of the remainder, marked as a guess.
 - A defect's category is the one that most auditors gave it on the shared pages, or on a tie the first
   in the alphabet. Only the first category that each auditor gave it there counts. A dispute gets a
   warning, even one between an auditor's own reports.
@@ -56,6 +47,7 @@
 - Estimates are rounded to whole defects, with a half rounded up. A review's yield is rounded down to
   a tenth.
 - The overlap is thin if there are fewer than 7 finds of a defect that another auditor already found.
+- Worthwhile means one new defect, unless `--worth` says otherwise.
 - A review "is worthwhile" if its yield reaches `--worth`. It "is not worthwhile" if it falls short even
   at the top of the range, the overlap isn't thin and the total isn't just a minimum. In every other
   case, including when there's no total, it "may be worthwhile".
