@@ -292,3 +292,34 @@ test "pages aren't said to be clear when an outside auditor found defects there"
     expect says(outcome, "because only auditors outside the comparison found defects")
   })
 }
+
+// Rows for this many defects in a category, each of them found by just these auditors.
+fn found_by(auditors: Str, count: Size, category: Str = "keys") -> Text {
+  var rows = ""
+  for number in 0..count {
+    id = "{category} {number} by {auditors}"
+    for auditor in auditors.words() { rows.add("{auditor},/,{id},{category}\n") }
+  }
+
+  rows
+}
+
+test "a specialist's category doesn't get most of the remainder" with scenarios {
+  forms = found_by("Ann Bob", 5, "forms") + found_by("Ann", 20, "forms")
+  keys = found_by("Ann Bob", 5) + found_by("Ann", 5) + found_by("Bob", 5)
+  with_tool(() => {
+    outcome = run_on(two_auditors, forms + keys, columns: with_category)
+    expect says(outcome, "Likely remaining 11 (95% range: about 3 to 36) Estimated total 51 ")
+    expect says(outcome, "Remaining forms 25 20 5 3 keys 15 10 5 8 Advice")
+  })
+}
+
+test "a category that only one auditor reported still gets a share" with scenarios {
+  shared = found_by("Ann Bob", 2) + found_by("Bob Cy", 1) + found_by("Ann Bob Cy", 2)
+  lone = found_by("Ann", 4) + found_by("Bob", 3) + found_by("Cy", 2) + found_by("Cy", 6, "video")
+  with_tool(() => {
+    outcome = run_on("{two_auditors}Cy,/\n", shared + lone, columns: with_category)
+    expect says(outcome, "Likely remaining 17 (95% range: about 4 to 62) Estimated total 37 ")
+    expect says(outcome, "Remaining keys 14 9 3 12 video 6 6 0 5 (a guess: no overlap) Advice")
+  })
+}
