@@ -50,3 +50,24 @@ test "small weights keep their proportions" {
   ]
   expect share_remainder(10, categories) == [8, 2]
 }
+
+type FindCount = Int where 2 <= it <= 40
+
+test "lone finds by one auditor weigh less than as many by several" (
+  first: FindCount,
+  second: FindCount,
+  confirmed: FindCount,
+) {
+  specialist = each("ann", "bob", "cy")
+  var findings = List.filled_by(first + second, id => "{specialist} / s{id} special")
+    + List.filled_by(first, id => "ann / a{id} mixed")
+    + List.filled_by(second, id => "bob / b{id} mixed")
+  for name in ["mixed", "special"] {
+    for auditor in ["ann", "bob"] {
+      findings += List.filled_by(confirmed, id => "{auditor} / {name}{id} {name}")
+    }
+  }
+
+  shares = share_remainder(100, categories_of(findings.map(line => line[..])))
+  expect shares is [mixed, special] and mixed > special > 0
+}

@@ -105,10 +105,16 @@ fn Model.found_by(self, count: Int) -> Int {
 
 fn Model.has_overlap(self) -> Bool { @defects.any(defect => defect.finders.size >= 2) }
 
-fn Model.missed(self) -> Int {
+// The pairs of lone finds that two different auditors made.
+fn Model.lone_pairs(self) -> Int {
   lone = @defects.filter(defect => defect.finders.size == 1)
-  pairs = lone.sum(first => lone.count(second => first.finders[0] < second.finders[0]))
-  rounded(pairs, @found_by(2) + 1)
+  lone.sum(first => lone.count(second => first.finders[0] < second.finders[0]))
+}
+
+fn Model.missed(self) -> Int { rounded(@lone_pairs(), @found_by(2) + 1) }
+
+fn Model.weight(self) -> F64 {
+  F64(2 * @lone_pairs() + @found_by(1)) / F64(@found_by(2) + 1)
 }
 
 fn Model.remaining(self) -> Int { max(@missed() - @found_by(0), 0) }
@@ -185,7 +191,7 @@ fn check_categories(report: Str, model: Model) {
     Model { ..model, defects: model.defects.filter(defect => defect.category == kind) }
   })
 
-  weights = kinds.map(kind => F64(kind.found_by(1)).powi(2) / F64(kind.found_by(2) + 1))
+  weights = kinds.map(kind => kind.weight())
   shares = List.filled_by(3, at => figures(report, "kind{at}", 4).sum())
   expect shares.sum() == model.remaining()
   for at, kind in kinds {
