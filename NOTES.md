@@ -1,11 +1,6 @@
 # Notes
 
 ## Open questions
-- **Should a category's share allow for a specialist?** The overall remainder allows for unequal
-  skill, but the shares take every lone find alike. If Ann finds 25 form defects and Bob 5 of those,
-  forms alone get a remainder of 0, yet beside a balanced category they can get 9 of 11. Weighing by
-  each category's own Zi × Zj would mend that. But it's noisier for small categories, and gives nothing
-  to one that only a single auditor reported.
 - **Should advice to stop be harder to get with many auditors?** The yield never passes f1 / t, even at
   the top of the range. So 8 auditors with one defect in common and one lone find each are told to stop,
   with 28 of 37 defects thought to remain. The alternative is to allow for chance in f1 too, which would

@@ -40,14 +40,14 @@ found there by exactly one auditor, f2 by exactly two, and Zi by auditor i alone
 - **The remainder** R is the sum of Zi × Zj over all pairs of auditors, divided by f2 + 1. That's
   Chao's estimator for auditors of unequal skill, and Chapman's when there are two. Chao's Mh and the
   jackknife are shown beside it as cross-checks. The range is log-normal, and approximate.
-- **Categories** share R in proportion to their own f1² / (f2 + 1).
+- **Categories** share R in proportion to their own (2P + f1) / (f2 + 1), where P is the sum of
+  Zi × Zj within the category.
 - **Another review** should find R × f1 / (t × R + f1) new defects.
 
 Read the remainder as a low estimate. It and its range run low if the overlap is thin, if the
 auditors conferred or used the same tool, or if some defects are much harder to find than others.
-Undeclared duplicates make it run high. A category's share runs high if one auditor is much better at
-that category than the others. Auditors who each number their findings from 1 will seem to agree, so
-give each one's ids a prefix, and declare the matches.
+Undeclared duplicates make it run high. Auditors who each number their findings from 1 will seem to
+agree, so give each one's ids a prefix, and declare the matches.
 
 ## What's proved, and what's tested
 

@@ -33,9 +33,9 @@ Estimate for the shared pages
 Likely remainder by category
   Category  Found  Once  Twice  Remaining
   contrast      3     1      1          0
-  forms         6     3      3          0
+  forms         6     3      3          1
   images        3     0      2          0
-  keyboard      8     7      1          5
+  keyboard      8     7      1          4
 
   Shares are rounded, so a 0 doesn't mean that a category is clear.
 

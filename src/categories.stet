@@ -2,17 +2,20 @@
 // separate estimates wouldn't add up to the overall one.
 import unicode
 import ./audit { Audit }
+import ./estimators { lone_pairs }
 import ./sample { Sample }
 
 const uncategorized = "(no category)"
 
 pub data Category {
   name: Text,
-  found: Size = 0,  // Distinct defects that anyone found on the shared pages.
-  once: Size = 0,   // Those that exactly one compared auditor found.
-  twice: Size = 0,  // Those that exactly two found.
+  found: Size = 0,                 // Distinct defects that anyone found on the shared pages.
+  alone: Map<Text, Size> = Map(),  // Those that exactly one compared auditor found, by auditor.
+  twice: Size = 0,                 // Those that exactly two found.
   has_overlap: Bool = false,
 }
+
+pub fn Category.once(self) -> Size { @alone.values().sum() }
 
 // Each auditor's one choice of category for a defect.
 pub type Votes = Map<Text, Text>
@@ -54,7 +57,10 @@ pub fn tabulate(audit: Audit, sample: Sample) -> List<Category> {
     finder_count = sample.finders.get(defect)?.size else 0
     edit category = by_name.get_or_insert(name, Category { name })
     category.found += 1
-    if finder_count == 1 { category.once += 1 }
+    if finder_count == 1 {
+      category.alone.get_or_insert(sample.finders[defect].key_at(0), 0) += 1
+    }
+
     if finder_count == 2 { category.twice += 1 }
     if finder_count >= 2 { category.has_overlap = true }
   }
@@ -66,14 +72,14 @@ type Whole = Decimal(0)
 
 // Returns each category's share, in whole defects.
 pub fn share_remainder(remaining: Size, categories: [Category]) -> List<Int> {
-  require remaining == 0 or categories.any(category => category.once > 0)
+  require remaining == 0 or categories.any(category => category.once() > 0)
 
   claim result.size == categories.size and result.sum() == remaining
   claim every share in result { share >= 0 }
 
   // Nothing is said to remain in a category where every find was confirmed.
   claim every at, category in categories {
-    if category.once == 0 { result[at] == 0 }
+    if category.once() == 0 { result[at] == 0 }
   }
 
   if remaining == 0 { return List.filled(categories.size, 0) }
@@ -83,6 +89,9 @@ pub fn share_remainder(remaining: Size, categories: [Category]) -> List<Int> {
 }
 
 // Chao's ratio, in thousandths, so that a category where the auditors seldom agree gets more.
+// It goes by pairs of lone finds, as the remainder does, since one auditor's lone finds may only
+// show their skill. The finds themselves are added so that such a category still gets a share.
 fn weight(category: Category) -> Int {
-  (1000 * category.once * category.once).ceil_div(category.twice + 1)
+  pairs = lone_pairs(category.alone.values())
+  (1000 * (2 * pairs + category.once())).ceil_div(category.twice + 1)
 }

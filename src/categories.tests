@@ -7,11 +7,16 @@ fn categories_of(findings: [Str]) -> List<Category> {
 
 fn category_of(findings: [Str]) -> Text { categories_of(findings)[0].name }
 
+// This many lone finds for each of the auditors.
+fn lone_finds(auditors: Str, count: Size) -> Map<Text, Size> {
+  Map.of(names(auditors).keys(), auditor => (auditor, count))
+}
+
 test "each category's defects on the shared pages are counted" {
   findings = ["ann / d1 keys", "bob / d1 keys", "cy / d2 keys", "cy / d3 forms", "ann /b d4 video"]
   expect categories_of(findings) == [
-    Category { name: "forms", found: 1, once: 1 },
-    Category { name: "keys", found: 2, once: 1, twice: 1, has_overlap: true },
+    Category { name: "forms", found: 1, alone: lone_finds("cy", 1) },
+    Category { name: "keys", found: 2, alone: lone_finds("cy", 1), twice: 1, has_overlap: true },
   ]
 }
 
@@ -24,8 +29,8 @@ test "most auditors decide a category, and repeating a report adds no vote" {
 
 test "more of the remainder goes where the auditors agree less" {
   categories = [
-    Category { name: "hard", once: 4, twice: 1 },
-    Category { name: "easy", once: 4, twice: 7 },
+    Category { name: "hard", alone: lone_finds("ann bob", 2), twice: 1 },
+    Category { name: "easy", alone: lone_finds("ann bob", 2), twice: 7 },
     Category { name: "done", twice: 9 },
   ]
 
@@ -45,8 +50,8 @@ test "categories are in alphabetical order, whatever their case" {
 
 test "small weights keep their proportions" {
   categories = [
-    Category { name: "a", once: 1, twice: 1 },
-    Category { name: "b", once: 1, twice: 7 },
+    Category { name: "a", alone: lone_finds("cy", 1), twice: 1 },
+    Category { name: "b", alone: lone_finds("cy", 1), twice: 7 },
   ]
   expect share_remainder(10, categories) == [8, 2]
 }

@@ -7,15 +7,22 @@ import ./overlap { Overlap }
 pub fn unequal_skill(overlap: Overlap) -> Size {
   claim is_nearest(result, cross_products(overlap.alone), overlap.twice + 1)
 
+  nearest(lone_pairs(overlap.alone), overlap.twice + 1)
+}
+
+// The sum, over all pairs of auditors, of one's lone finds times the other's.
+pub fn lone_pairs(counts: [Size]) -> Size {
+  claim result == cross_products(counts)
+
   var products: Size = 0, earlier: Size = 0
-  for at, alone in overlap.alone {
-    invariant products == cross_products(overlap.alone[..at])
+  for at, alone in counts {
+    invariant products == cross_products(counts[..at])
 
     products += alone * earlier
     earlier += alone
   }
 
-  nearest(products, overlap.twice + 1)
+  products
 }
 
 // Chao's (1987) bias-corrected estimator for model Mh, in which some defects are harder to find.

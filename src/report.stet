@@ -172,7 +172,7 @@ fn estimator_table(overlap: Overlap) -> Text {
 fn category_section(listed: [Category], shares: [Int]) -> Text {
   var rows: List<List<Text>> = [["Category", "Found", "Once", "Twice", "Remaining"]]
   for at, category in listed {
-    counts = [category.found, category.once, category.twice, shares[at]]
+    counts = [category.found, category.once(), category.twice, shares[at]]
     var row: List<Text> = [category.name] + counts.map(count => "{count}")
     if not category.has_overlap { row.push("(a guess: no overlap)") }
     rows.push(row)
