@@ -323,3 +323,39 @@ test "a category that only one auditor reported still gets a share" with scenari
     expect says(outcome, "Remaining keys 14 9 3 12 video 6 6 0 5 (a guess: no overlap) Advice")
   })
 }
+
+const eight_auditors = "Ann Bob Cy Dee Eli Fay Gus Hal"
+
+// Each of the eight has one lone find, besides these findings.
+fn run_with_eight(findings: Str, options: Str = "") -> CommandResult {
+  checked = eight_auditors.words().map(auditor => "{auditor},/\n").join("")
+  lone = eight_auditors.words().map(auditor => found_by(auditor, 1)).join("")
+  run_on(checked, findings + lone, options, with_category)
+}
+
+test "a client isn't told to stop while most defects remain" with scenarios {
+  many_remain = "may be worthwhile. Over a fifth of the defects likely remain."
+  (options, conclusion) = each(
+    ("", many_remain),
+    ("--worth 28", many_remain),
+    ("--worth 29", "is not worthwhile, unless it uses a different method."),
+  )
+
+  with_tool(() => {
+    outcome = run_with_eight(found_by(eight_auditors, 1), options)
+    expect says(outcome, "Likely remaining 28 (95% range: about 5 to 147) Estimated total 37 ")
+    expect says(outcome, "Advice Another review {conclusion} One more auditor")
+    expect says(outcome, "about 0.9 new defects on the shared pages, or 0.9 at the top")
+  })
+}
+
+test "a client is still told to stop if exactly a fifth remains" with scenarios {
+  with_tool(() => {
+    outcome = run_with_eight(found_by("Ann Bob Cy", 2) + found_by("Dee Eli", 6))
+    expect says(outcome, "Likely remaining 4 (95% range: about 0 to 19) Estimated total 20 ")
+    expect says(outcome, "Another review is not worthwhile")
+
+    just_over = run_with_eight(found_by("Ann Bob Cy", 1) + found_by("Dee Eli", 6))
+    expect says(just_over, "Estimated total 19 ") and says(just_over, "Over a fifth")
+  })
+}
