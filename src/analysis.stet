@@ -84,6 +84,11 @@ pub fn Analysis.new(submitted: Audit, compared: Set<Text>, worth: Threshold) -> 
       and figures.verdict == verdict(figures.estimate, figures.range, result.overlap, worth)
   }
 
+  // Nobody is told to stop while the remainder is at least `worth`, and over a fifth of the total.
+  claim if result.outcome is :estimated(figures) and figures.verdict is :not_worthwhile {
+    figures.estimate.remaining < worth or 5 * figures.estimate.remaining <= figures.estimate.total()
+  }
+
   merged = duplicates.merge(submitted)
   sample = Sample(merged, compared)
   overlap = Overlap(sample)
