@@ -1,10 +1,7 @@
 # Notes
 
 ## Open questions
-- **Should advice to stop be harder to get with many auditors?** The yield never passes f1 / t, even at
-  the top of the range. So 8 auditors with one defect in common and one lone find each are told to stop,
-  with 28 of 37 defects thought to remain. The alternative is to allow for chance in f1 too, which would
-  seldom advise stopping at `--worth 1`.
+None.
 
 ## Rules that must always hold
 1. The estimated total is never below the number of distinct defects found.
@@ -14,6 +11,8 @@
 5. The remainders by category add up to the overall remainder.
 6. A client is never told to stop reviewing when the findings give no estimate. So advice to stop says
    that it doesn't cover any pages that were left out.
+7. A client is never told to stop while the remainder is at least `--worth`, and over a fifth of the
+   shared pages' estimated total.
 
 ## Other rules
 - Auditors, defect ids, categories and column names ignore case and invisible characters, and the
@@ -44,5 +43,5 @@
 - The overlap is thin if there are fewer than 7 finds of a defect that another auditor already found.
 - Worthwhile means one new defect, unless `--worth` says otherwise.
 - A review "is worthwhile" if its yield reaches `--worth`. It "is not worthwhile" if it falls short even
-  at the top of the range, the overlap isn't thin and the total isn't just a minimum. In every other
-  case, including when there's no total, it "may be worthwhile".
+  at the top of the range, the overlap isn't thin, the total isn't just a minimum and rule 7 allows it.
+  In every other case, including when there's no total, it "may be worthwhile".

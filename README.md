@@ -42,7 +42,9 @@ found there by exactly one auditor, f2 by exactly two, and Zi by auditor i alone
   jackknife are shown beside it as cross-checks. The range is log-normal, and approximate.
 - **Categories** share R in proportion to their own (2P + f1) / (f2 + 1), where P is the sum of
   Zi × Zj within the category.
-- **Another review** should find R × f1 / (t × R + f1) new defects.
+- **Another review** should find R × f1 / (t × R + f1) new defects. However few that is, you aren't
+  told to stop while the remainder is at least `--worth` and over a fifth of the estimated total.
+  Advice to stop can still come early with many weak auditors.
 
 Read the remainder as a low estimate. It and its range run low if the overlap is thin, if the
 auditors conferred or used the same tool, or if some defects are much harder to find than others.
@@ -75,7 +77,8 @@ with the figures that the report is made from, in [src/analysis.stet](src/analys
 - A review's yield follows its formula, rounded down to a tenth.
 - The verdict is "worthwhile" exactly when a review's yield reaches `--worth`. It's "not worthwhile"
   only if the overlap isn't thin, outside auditors haven't used up the remainder, and a review wouldn't
-  pay even at the top of the range.
+  pay even at the top of the range. It's never "not worthwhile" while the remainder is at least
+  `--worth` and over a fifth of the shared pages' total.
 
 Only tested:
 - Reading the files and the command line, including which names count as the same.

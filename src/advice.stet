@@ -7,7 +7,7 @@ import ./overlap { Overlap }
 pub type Threshold = Int where it >= 1, "must be at least 1"
 
 pub type Verdict = worthwhile | unclear(Doubt) | not_worthwhile
-pub type Doubt = overtaken | thin_overlap | wide_range
+pub type Doubt = overtaken | thin_overlap | wide_range | many_remain
 
 pub fn verdict(estimate: Estimate, range: Interval, overlap: Overlap, worth: Threshold) -> Verdict {
   claim (result is :worthwhile) == reaches(overlap, estimate.remaining, worth)
@@ -15,18 +15,27 @@ pub fn verdict(estimate: Estimate, range: Interval, overlap: Overlap, worth: Thr
   // Nobody is told to pay for more defects than are thought to remain.
   claim if result is :worthwhile { estimate.remaining >= worth }
 
-  // A client is told to stop exactly when the evidence is sound, and a review wouldn't pay even at
-  // the top of the range.
-  claim (result is :not_worthwhile)
-    == (overlap.recaptures >= 7
-      and (estimate.found_by_others == 0 or estimate.remaining > 0)
-      and not reaches(overlap, estimate.remaining, worth)
-      and not reaches(overlap, range.high, worth))
+  // A client is told to stop exactly when the evidence is sound, a review wouldn't pay even at the
+  // top of the range, and few defects remain. If many do, they're told that instead.
+  spec would_not_pay = overlap.recaptures >= 7
+    and (estimate.found_by_others == 0 or estimate.remaining > 0)
+    and not reaches(overlap, estimate.remaining, worth)
+    and not reaches(overlap, range.high, worth)
+  spec few_remain = estimate.remaining < worth or 4 * estimate.remaining <= estimate.found
+  claim (result is :not_worthwhile) == (would_not_pay and few_remain)
+  claim (result is :unclear(:many_remain)) == (would_not_pay and not few_remain)
 
   if Yield(overlap, estimate.remaining).whole() >= worth { return :worthwhile }
   if estimate.is_overtaken() { return :unclear(:overtaken) }
   if overlap.is_thin() { return :unclear(:thin_overlap) }
-  if Yield(overlap, range.high).whole() >= worth { :unclear(:wide_range) } else { :not_worthwhile }
+  if Yield(overlap, range.high).whole() >= worth { return :unclear(:wide_range) }
+
+  // With many weak auditors, one more finds little however much is left.
+  if estimate.remaining >= worth and 5 * estimate.remaining > estimate.total() {
+    return :unclear(:many_remain)
+  }
+
+  :not_worthwhile
 }
 
 // The new defects that one more auditor of average skill should find. It's rounded down, so that

@@ -16,7 +16,8 @@ test "the verdict follows the threshold" {
   expect "{Yield(overlap, 10)}" == "5.0"
   expect verdict_for(overlap, 10, worth: 5) == :worthwhile
   expect verdict_for(overlap, 10, worth: 6) == :unclear(:wide_range)
-  expect verdict_for(overlap, 10, worth: each(10, Int.max_value())) == :not_worthwhile
+  expect verdict_for(overlap, 10, worth: 10) == :unclear(:many_remain)
+  expect verdict_for(overlap, 10, worth: each(11, Int.max_value())) == :not_worthwhile
 }
 
 test "full agreement ends the reviews, unless it rests on too little or others found more" {

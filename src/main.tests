@@ -128,7 +128,8 @@ test "--worth sets how many new defects a review has to find" with scenarios {
     expect says(run_on(two_auditors, findings), "Another review is worthwhile")
     expect says(run_on(two_auditors, findings), "if it finds at least 1.")
     expect says(run_on(two_auditors, findings, "--worth 6"), "Another review may be worthwhile")
-    expect says(run_on(two_auditors, findings, "--worth 10"), "Another review is not worthwhile")
+    expect says(run_on(two_auditors, findings, "--worth 10"), "Over a fifth of the defects")
+    expect says(run_on(two_auditors, findings, "--worth 11"), "Another review is not worthwhile")
     expect run_on(two_auditors, findings, "--worth 0").exit_code == 2
   })
 }
@@ -357,5 +358,14 @@ test "a client is still told to stop if exactly a fifth remains" with scenarios 
 
     just_over = run_with_eight(found_by("Ann Bob Cy", 1) + found_by("Dee Eli", 6))
     expect says(just_over, "Estimated total 19 ") and says(just_over, "Over a fifth")
+  })
+}
+
+test "the fifth is of the shared pages' total, whatever was found elsewhere" with scenarios {
+  elsewhere = List.filled_by(50, id => "Ann,/b,b{id}\n").join("")
+  with_tool(() => {
+    outcome = run_on("{two_auditors}Ann,/b\n", ten_missed() + elsewhere, "--worth 10")
+    expect says(outcome, "Estimated total 39 ") and says(outcome, "the total is 89.")
+    expect says(outcome, "Over a fifth of the defects likely remain. One more auditor")
   })
 }

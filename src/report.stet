@@ -195,6 +195,7 @@ fn advice_section(
     :unclear(:overtaken) => "may be worthwhile. Compare all of the auditors to find out."
     :unclear(:thin_overlap) => "may be worthwhile. The overlap is too thin to rule it out."
     :unclear(:wide_range) => "may be worthwhile, if the remainder is toward the top of its range."
+    :unclear(:many_remain) => "may be worthwhile. Over a fifth of the defects likely remain."
   }
 
   forecast = "One more auditor like these should find about {Yield(overlap, estimate.remaining)} "
