@@ -369,3 +369,49 @@ test "the fifth is of the shared pages' total, whatever was found elsewhere" wit
     expect says(outcome, "Over a fifth of the defects likely remain. One more auditor")
   })
 }
+
+// One auditor's rows for these ids.
+fn reports(auditor: Str, ids: Str) -> Text { ids.words().map(id => "{auditor},/,{id}\n").join("") }
+
+test "auditors who each number their findings from 1 get a warning" with scenarios {
+  findings = reports("Bob", "F-01 F-02 F-03")
+    + reports("Ann", "f-02 f-01 f-03 f-04 f-04")
+    + reports("Cy", "F-01 F-02 F-03 F-05")
+  with_tool(() => {
+    outcome = run_on("{two_auditors}Cy,/\n", findings)
+    expect says(
+      outcome,
+      `Check the input Several auditors (Ann, Bob) number their findings from "F-01". If they `
+        + "numbered separately, their overlap is false. Overlap on",
+    )
+    expect says(outcome, "Likely remaining 1 (95% range: about 0 to 12) Estimated total 6 ")
+  })
+}
+
+test "the warning about numbering takes in auditors who aren't compared" with scenarios {
+  findings = reports("Ann", "1 2 3") + reports("Bob", "keys-a") + reports("Cy", "1 2 3 4")
+  with_tool(() => {
+    outcome = run_on("{two_auditors}Cy,/\n", findings, "--auditor Ann --auditor Bob")
+    expect says(outcome, `Several auditors (Ann, Cy) number their findings from "1".`)
+    expect says(outcome, "No total is offered")
+  })
+}
+
+test "numbering is judged before duplicates are merged" with scenarios {
+  (pairs, total) = each(("A1,B3\n", 7), ("A1,B1\nA2,B2\nA3,B3\n", 3))
+  findings = reports("Ann", "A1 A2 A3") + reports("Bob", "B1 B2 B3")
+  with_tool(() => {
+    write_file("same.csv", "defect,same_as\n{pairs}")
+    outcome = run_on(two_auditors, findings, "--duplicates same.csv")
+    expect says(outcome, "Estimated total {total} ") and not says(outcome, "Check the input")
+  })
+}
+
+test "the warning about numbering follows the others" with scenarios {
+  findings = "Ann,/,1,keys\nAnn,/,2,\nAnn,/,3,\nBob,/,1,forms\nBob,/,2,\nBob,/b,3,\n"
+  with_tool(() => {
+    outcome = run_on(two_auditors, findings, columns: with_category)
+    expect says(outcome, "and counts under forms. Several auditors (Ann, Bob) number")
+    expect says(outcome, "their overlap is false. Overlap on")
+  })
+}
