@@ -326,3 +326,63 @@ test "a repeat moves no figure, whatever id, page and category it's reported und
 
   expect about_shared_pages(report_on(repeated)) == about_shared_pages(report_on(world))
 }
+
+// One auditor's ids, and their id for number 1 if they were made to number from 1.
+fn random_numbering(edit rng: random.Rng) -> (List<Text>, Text?) {
+  (prefix, width) = (["", "v2-é"][rng.below(2)], 1 + rng.below(2))
+  count = 2 + rng.below(10)
+  first = "{prefix}{1.zero_pad(width)}"
+  var ids: List<Text> = [first]
+  for number in 2..=count { ids.push("{prefix}{"0".repeat(rng.below(25))}{number}") }
+
+  // Any one of these spoils the run.
+  strays: List<Text> = [
+    "{prefix}0",
+    "{prefix}001",
+    "{prefix}{count + 2}",
+    "{prefix}{count + 1}a",
+    "x{prefix}{count + 1}",
+    "{prefix}+{count + 1}",
+    "{prefix}{"9".repeat(30)}",
+  ]
+
+  has_stray = rng.chance(0.3)
+  if has_stray { ids.push(strays[rng.below(strays.size)]) }
+  (ids, if count >= 3 and not has_stray { first } else { none })
+}
+
+test "just those auditors who number from the same id are warned of, in order" (seed: u32) {
+  var rng = random.new(seed), auditors = names("a b c d e f g h").keys()
+  rng.shuffle(edit auditors)
+  var rows = List<Text>(), starts = List<(Text, Text)>()
+  for auditor in auditors {
+    (ids, first) = random_numbering(edit rng)
+    if first is some(id) { starts.push((auditor, id)) }
+    for id in ids {
+      spellings: List<Text> = [id, id.replace("v2-é", "V2-É"), id.replace("0", "0\u{200b}")]
+      for _ in 0..=rng.below(2) {
+        rows.push("{auditor},{rng.below(2)},{spellings[rng.below(3)]}\n")
+      }
+    }
+  }
+
+  var expected = List<Text>()
+  for (_, id) in starts {
+    alike = starts.filter(start => start.1 == id).map(start => start.0)
+    if alike.size < 2 { continue }
+    expected.push_unique(
+      "several auditors ({alike.join(", ")}) number their findings from \"{id}\". "
+        + "if they numbered separately, their overlap is false."
+    )
+  }
+
+  rng.shuffle(edit rows)
+  checked = auditors.map(auditor => "{auditor},0\n").join("")
+  audit = input.read_audit("auditor,page\n{checked}", "auditor,page,defect\n" + rows.join(""))
+  report = write(audit, names("b a"), 1)
+  paragraphs = report.split_text("\n\n").map(block => {
+    input.name_key(block.trim_prefix("Check the input").words().list().join(" "))
+  })
+
+  expect paragraphs.filter(text => text.starts_with("several auditors")) == expected
+}
