@@ -30,6 +30,12 @@ None.
   page that's left out. Such a chain may be the only overlap.
 - The same id is always one defect. If several auditors use it, no two of them on the same page, it
   gets a warning.
+- An auditor numbers from 1 if they have at least three distinct ids, on any pages and before duplicates
+  are merged, and these are all one prefix (perhaps empty) followed by the numbers 1 to n, each once. An
+  id's number is all of the digits 0 to 9 at its end, ignoring leading zeros.
+- Several such auditors, compared or not, with the same id for number 1 get one warning, which changes
+  no figure. F-1 and F-01 aren't the same id. These warnings come last, in the order of their first
+  auditors, and name the auditors in the checked file's order.
 - The total covers the shared pages, and isn't scaled up. Defects found elsewhere are added to it, as
   found, on a line of their own.
 - A category without overlap gets a share of the remainder, marked as a guess.

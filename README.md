@@ -48,8 +48,11 @@ found there by exactly one auditor, f2 by exactly two, and Zi by auditor i alone
 
 Read the remainder as a low estimate. It and its range run low if the overlap is thin, if the
 auditors conferred or used the same tool, or if some defects are much harder to find than others.
-Undeclared duplicates make it run high. Auditors who each number their findings from 1 will seem to
-agree, so give each one's ids a prefix, and declare the matches.
+Undeclared duplicates make it run high.
+
+Auditors who each number their findings will seem to agree, so give each one's ids a prefix of their
+own, and declare the matches. The report warns if several auditors' ids run from the same number 1 to
+3 or more with no gap, as F-01, F-02 and F-03 do. Other numberings go unnoticed.
 
 ## What's proved, and what's tested
 

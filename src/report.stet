@@ -54,6 +54,7 @@ fn warning_section(submitted: Audit, merged: Audit, sample: Sample) -> Text {
   messages = warnings.unlisted_pages(submitted)
     + warnings.reused_ids(submitted)
     + warnings.disputed_categories(merged, sample.pages)
+    + warnings.shared_numbering(submitted)
   section("Check the input", messages.map(message => paragraph(message)))
 }
 

@@ -1,6 +1,7 @@
 // Points out input that's allowed, but is often a mistake that would skew the estimate.
 import ./audit { Audit }
 import ./categories
+import ./input { name_key }
 
 // A mistyped page, or one that's missing from the checked file, drops findings from the estimate.
 pub fn unlisted_pages(audit: Audit) -> List<Text> {
@@ -10,8 +11,8 @@ pub fn unlisted_pages(audit: Audit) -> List<Text> {
   })
 }
 
-// Auditors who each number their findings from 1 would seem to agree. Call this before duplicates
-// are merged, since those were matched on purpose.
+// Auditors who happen to choose the same id would seem to agree. Call this before duplicates are
+// merged, since those were matched on purpose.
 pub fn reused_ids(audit: Audit) -> List<Text> {
   var reporters = Map<Text, Set<Text>>(), reporters_on_page = Map<(Text, Text), Set<Text>>()
   for finding in audit.findings {
@@ -46,4 +47,47 @@ pub fn disputed_categories(audit: Audit, pages: Set<Text>) -> List<Text> {
     "\"{defect}\" was given several categories ({names.keys().join(", ")}), and counts under "
       + "{categories.winner(votes[defect])}."
   })
+}
+
+// Auditors who each number their findings from 1 would seem to agree, even on the same page. Call
+// this before duplicates are merged, which changes their ids.
+pub fn shared_numbering(audit: Audit) -> List<Text> {
+  var reported = Map<Text, Set<Text>>()
+  for finding in audit.findings {
+    reported.get_or_insert(finding.auditor, Set()).add(finding.defect)
+  }
+
+  var by_first_id = Map<Text, List<Text>>()
+  for auditor, _ in audit.checked {
+    ids = reported.get(auditor) else continue
+    if numbered_from(ids) is some(id) { by_first_id.get_or_insert(id, []).push(auditor) }
+  }
+
+  by_first_id.retain((_, auditors) => auditors.size >= 2)
+  by_first_id.map((id, auditors) => {
+    "Several auditors ({auditors.join(", ")}) number their findings from \"{id}\". If they "
+      + "numbered separately, their overlap is false."
+  })
+}
+
+const digits = ascii_set("0123456789")
+
+// The id for number 1, if there are at least three ids, and they're one prefix followed by each of
+// the numbers from 1 on. Prefixes are compared as names, since each id has its own first spelling.
+fn numbered_from(ids: Set<Text>) -> Text? {
+  if ids.size < 3 { return none }
+
+  var prefixes = Set<Text>(), numbers = Set<Int>()
+  var first: Text? = none
+  for id in ids {
+    key = name_key(id)
+    prefix = key.trim_end_chars(digits)
+    number = try key[prefix.size..].parse_digits(10)
+    prefixes.add(prefix)
+    if prefixes.size > 1 or not 1 <= number <= ids.size or numbers.has(number) { return none }
+    numbers.add(number)
+    if number == 1 { first = id }
+  }
+
+  first
 }
