@@ -415,3 +415,13 @@ test "the warning about numbering follows the others" with scenarios {
     expect says(outcome, "their overlap is false. Overlap on")
   })
 }
+
+test "the report says that its figures can run low" with scenarios {
+  with_tool(() => {
+    expect says(
+      run_on(two_auditors, "Ann,/,d1\nBob,/,d1\n"),
+      "Estimated total 1 These figures run low if some defects are much harder to find than "
+        + "others. The overlap is thin",
+    )
+  })
+}
