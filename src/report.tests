@@ -158,6 +158,10 @@ fn check_estimate(report: Str, model: Model) {
   expect figures(report, "Likely remaining", 2) == [remaining]
   expect figures(report, "Estimated total", 2) == [found + remaining]
 
+  // Every total has the caution straight after it, in a paragraph of its own.
+  caution = "These figures run low if some defects are much harder to find than others."
+  expect rows_of(report).join("\n").contains("Estimated total {found + remaining}\n\n{caution}\n\n")
+
   (t, f1, f2) = (model.auditors.size, model.found_by(1), model.found_by(2))
   expect rows_of(report)
     .any(row => row.starts_with("{if t == 2 { "Chapman" } else { "Chao Mt" }} {model.missed()} "))
@@ -215,6 +219,7 @@ test "the printed figures match a slow model" {
     check_overlap(report, model)
     if not model.has_overlap() {
       expect report.contains("No total is offered") and report.count("total") == 1
+      expect not report.contains("These figures")
       expect report.contains("Another review may be worthwhile.")
         and report.count("worthwhile") == 1
       continue
