@@ -15,6 +15,8 @@ That prints [example/report.txt](example/report.txt), which includes:
       Likely remaining         5  (95% range: about 1 to 20)
       Estimated total         25
 
+      These figures run low if some defects are much harder to find than others.
+
 ## Input
 
 The files are UTF-8 CSV with a header row, separated by commas, semicolons, tabs or bars. Other

@@ -22,6 +22,8 @@ Estimate for the shared pages
   Likely remaining         5  (95% range: about 1 to 20)
   Estimated total         25
 
+  These figures run low if some defects are much harder to find than others.
+
   With the 2 defects found only on pages left out, the total is 27. What
   remains on those pages isn't estimated.
 

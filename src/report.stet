@@ -120,6 +120,7 @@ fn estimate_section(estimate: Estimate, range: Interval, overlap: Overlap) -> Te
 
   section("Estimate for the shared pages", [
     grid(figures, 1),
+    paragraph("These figures run low if some defects are much harder to find than others."),
     thin_overlap_note(overlap),
     other_auditors_note(estimate),
     other_pages_note(estimate),
