@@ -425,3 +425,14 @@ test "the report says that its figures can run low" with scenarios {
     )
   })
 }
+
+test "a category's spelling on a page that's left out doesn't decide a tie" with scenarios {
+  // A tie for the one remaining defect, and then one for a defect's category.
+  tied = each("Ann,/,a,forms\nBob,/,b,frames\n", "Ann,/,a,forms\nBob,/,a,frames\nBob,/,b,frames\n")
+  spelling = each("forms", "FORMS", "f\u{200b}orms", "f\u{ad}orms")
+  findings = "Ann,/b,x,{spelling}\n{found_by("Ann Bob", 1)}{tied}"
+  with_tool(() => {
+    outcome = run_on("{two_auditors}Ann,/b\n", findings, columns: with_category)
+    expect says(outcome, " frames 1 1 0 0 ")
+  })
+}
