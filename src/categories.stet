@@ -1,8 +1,8 @@
 // Shares the remainder among the categories. Most categories are too small to estimate alone, and
 // separate estimates wouldn't add up to the overall one.
-import unicode
 import ./audit { Audit }
 import ./estimators { lone_pairs }
+import ./input { name_key }
 import ./sample { Sample }
 
 const uncategorized = "(no category)"
@@ -38,7 +38,7 @@ pub fn votes(audit: Audit, pages: Set<Text>) -> Map<Text, Votes> {
 pub fn winner(choices: Votes) -> Text {
   var counts = Map<Text, Int>()
   for _, category in choices { counts.increment(category) }
-  counts.keys().min_by(name => (-counts[name], unicode.name_key(name)))
+  counts.keys().min_by(name => (-counts[name], name_key(name)))
     else panic("a defect is only listed once it has a vote")
 }
 
@@ -65,7 +65,7 @@ pub fn tabulate(audit: Audit, sample: Sample) -> List<Category> {
     if finder_count >= 2 { category.has_overlap = true }
   }
 
-  by_name.values().sorted_by(category => unicode.name_key(category.name))
+  by_name.values().sorted_by(category => name_key(category.name))
 }
 
 type Whole = Decimal(0)
