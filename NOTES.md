@@ -1,14 +1,18 @@
 # Notes
 
 ## Open questions
-None.
+- **May a second report fill in a blank category?** Repeats mustn't move the shares. But if Ann reports
+  a defect with no category, and then again under forms, that's taken as her first choice and not as a
+  mere repeat. So the defect can move to forms, and the shares with it. The alternative is to let the
+  blank stand, and ignore the only category that she gave.
 
 ## Rules that must always hold
 1. The estimated total is never below the number of distinct defects found.
 2. An auditor who reports a defect twice counts once, even under two ids that are declared duplicates.
 3. Only pages that every compared auditor checked enter the estimate.
 4. With no overlap at all, no total is offered.
-5. The remainders by category add up to the overall remainder.
+5. The remainders by category add up to the overall remainder, and neither repeats nor pages left out
+   move them.
 6. A client is never told to stop reviewing when the findings give no estimate. So advice to stop says
    that it doesn't cover any pages that were left out.
 7. A client is never told to stop while the remainder is at least `--worth`, and over a fifth of the

@@ -93,7 +93,8 @@ Only tested:
 - The range before it's lowered, which is worked out in floating point. On simulated sites with 100
   equally hard defects, the totals average within 3 of that, and at least 9 ranges in 10 hold the truth.
 - Which category a defect is in, each category's counts and the size of its share, and that left-out
-  pages and repeats don't move them.
+  pages and repeats don't move them. A second report can still fill in a category that its auditor had
+  left blank.
 
 The printed overlap, totals, estimators and categories are compared with a separate slow model on 800
 random audits. Overflow, indexes and that at least two auditors are compared are checked at run time.
