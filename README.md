@@ -53,8 +53,8 @@ auditors conferred or used the same tool, or if some defects are much harder to 
 Undeclared duplicates make it run high.
 
 Auditors who each number their findings will seem to agree, so give each one's ids a prefix of their
-own, and declare the matches. The report warns if several auditors' ids run from the same number 1 to
-3 or more with no gap, as F-01, F-02 and F-03 do. Other numberings go unnoticed.
+own, and declare the matches. The report warns if several auditors start from the same id, such as
+F-01, and each counts from 1 to at least 3 with no gap and no other ids. Other numberings go unnoticed.
 
 ## What's proved, and what's tested
 
