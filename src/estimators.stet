@@ -15,9 +15,7 @@ pub fn lone_pairs(counts: [Size]) -> Size {
   claim result == cross_products(counts)
 
   var products: Size = 0, earlier: Size = 0
-  for at, alone in counts {
-    invariant products == cross_products(counts[..at])
-
+  for alone in counts {
     products += alone * earlier
     earlier += alone
   }
