@@ -1,22 +1,30 @@
 # Notes
 
 ## Open questions
-- **May a second report fill in a blank category?** Repeats mustn't move the shares. But if Ann reports
-  a defect with no category, and then again under forms, that's taken as her first choice and not as a
-  mere repeat. So the defect can move to forms, and the shares with it. The alternative is to let the
-  blank stand, and ignore the only category that she gave.
+- **With `--site`, may a report in an earlier group take a defect out of a later one?** A defect belongs
+  to the first group in which anyone reported it. So if Ann and Bob both report it on their pages, and
+  Ann also reports it in an earlier group, it becomes her lone find there and their overlap is lost.
+  That moves the figures, so it isn't taken as a mere repeat under rule 5. It's what the ticket asks, and
+  what keeps the shared pages' figures the same with and without `--site`.
 
 ## Rules that must always hold
 1. The estimated total is never below the number of distinct defects found.
 2. An auditor who reports a defect twice counts once, even under two ids that are declared duplicates.
-3. Only pages that every compared auditor checked enter the estimate.
+3. Only pages that every compared auditor checked enter the estimate. With `--site`, each group of
+   pages is a comparison of its own, so nobody is counted as missing a defect on a page that they
+   didn't check.
 4. With no overlap at all, no total is offered.
 5. The remainders by category add up to the overall remainder, and neither repeats nor pages left out
-   move them.
+   move them. A second report may fill in a category that its auditor had left blank.
 6. A client is never told to stop reviewing when the findings give no estimate. So advice to stop says
    that it doesn't cover any pages that were left out.
 7. A client is never told to stop while the remainder is at least `--worth`, and over a fifth of the
-   shared pages' estimated total.
+   shared pages' estimated total. With `--site`, that holds for each group and for the whole site.
+8. With `--site`, every defect counts in exactly one group, so the site's total is never below the
+   distinct defects found.
+9. The shared pages' group has the same figures as the report without `--site`.
+10. With `--site`, while any page lacks a full estimate, a client is never told to stop, and any total is
+    called a minimum.
 
 ## Other rules
 - Auditors, defect ids, categories and column names ignore case and invisible characters, and the
@@ -40,8 +48,8 @@
 - Several such auditors, compared or not, with the same id for number 1 get one warning, which changes
   no figure. F-1 and F-01 aren't the same id. These warnings come last, in the order of their first
   auditors, and name the auditors in the checked file's order.
-- The total covers the shared pages, and isn't scaled up. Defects found elsewhere are added to it, as
-  found, on a line of their own.
+- Without `--site`, the total covers the shared pages, and isn't scaled up. Defects found elsewhere are
+  added to it, as found, on a line of their own.
 - A category without overlap gets a share of the remainder, marked as a guess.
 - A defect's category is the one that most auditors gave it on the shared pages, or on a tie the first
   in the alphabet. Only the first category that each auditor gave it there counts. A dispute gets a
@@ -55,3 +63,33 @@
 - A review "is worthwhile" if its yield reaches `--worth`. It "is not worthwhile" if it falls short even
   at the top of the range, the overlap isn't thin, the total isn't just a minimum and rule 7 allows it.
   In every other case, including when there's no total, it "may be worthwhile".
+
+### With `--site`
+- The rules above about the shared pages apply to each group, with its own auditors and pages. Anyone
+  else who reported there is outside its comparison.
+- A page that no compared auditor checked is in the group "(nobody)", even if only a finding names it.
+- Groups with more auditors come first. Ties go by their first auditor in the order of "Auditors
+  compared", then their second, and so on. Pages are in the checked file's order, taken an auditor at a
+  time, and then in the order of the findings.
+- Only a defect's reports in its own group count, also for its category and any dispute. Disputes are
+  listed in the order of those reports, and not by group. The other warnings cover all reports.
+- A group with under two auditors, or no overlap, has no estimate. One where nothing was found is shown
+  as having no overlap. An estimate is full unless it's only a minimum, but either kind counts in
+  "Pages with an estimate".
+- If no group has an estimate, there's no total and no table of categories.
+- Each end of the site's range lies as far from the remainder as the square root, rounded up, of the
+  summed squares of the groups' distances to that end.
+- The caution on thin overlap is given if any estimated group's overlap is thin.
+- A category shows its defects found in all groups, and the sum of its shares. It's a guess if it has no
+  overlap in any group.
+- The site's yield adds up those of the fully estimated groups, each first rounded down to a tenth, and
+  so does its yield at the top of the range. Both are printed if there's such a group.
+- A review "is worthwhile" if the site's yield reaches `--worth`. It "is not worthwhile" if every group's
+  own verdict says so, the yield at the top is under `--worth` and rule 7 allows it. Otherwise it "may be
+  worthwhile".
+- Unless the advice is to stop, the groups to review are listed. Those without a full estimate come
+  first, fewest auditors first. The rest follow by their rounded yield divided exactly by their pages,
+  highest first, leaving out a yield of 0.0. Ties keep the groups' order. If that leaves no group,
+  "Where to look next" is left out.
+- Each is given to the compared auditor outside it who has the fewest pages, counting those checked and
+  those given in earlier lines. A tie goes to the first compared. If all are in it, it's "someone new".
