@@ -6,6 +6,7 @@ import ./advice { Threshold }
 import ./audit { Audit }
 import ./input
 import ./report
+import ./site_report
 
 // Estimates how many accessibility barriers nobody has found yet, from the overlap among
 // independent auditors' findings. FINDINGS is a CSV file with the columns auditor, page, defect
@@ -16,6 +17,7 @@ data Options {
   duplicates: cli.File?,  // CSV of ids that name the same defect: defect, same_as
   auditors: List<Text>,   // compare only the auditors named, in place of all of them
   worth: Threshold = 1,   // new defects that make another review worthwhile
+  site: Bool,             // report on the whole site, and not just the pages that all checked
 }
 
 Options is cli.Cli { findings as "FINDINGS", auditors as "--auditor NAME" }
@@ -60,7 +62,13 @@ fn compared_auditors(audit: Audit, names: [Text]) -> Set<Text> {
 
 fn run(options: Options) {
   audit = read_audit(options)
-  text = report.write(audit, compared_auditors(audit, options.auditors), options.worth)
+  compared = compared_auditors(audit, options.auditors)
+  text = if options.site {
+    site_report.write(audit, compared, options.worth)
+  } else {
+    report.write(audit, compared, options.worth)
+  }
+
   io.write_stdout(text) catch e {
     fail Failure { exit_code: exit_output_lost, message: "the report is incomplete: {e}" }
   }

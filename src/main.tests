@@ -436,3 +436,17 @@ test "a category's spelling on a page that's left out doesn't decide a tie" with
     expect says(outcome, " frames 1 1 0 0 ")
   })
 }
+
+test "--site reports on every group of pages, for the compared auditors" with scenarios {
+  checked = "{two_auditors}Bob,/b\nCy,/b\nDee,/c\n"
+  findings = "Ann,/,d1\nBob,/,d1\nCy,/b,d2\n"
+  with_tool(() => {
+    expect says(
+      run_on(checked, findings, "--site --auditor cy --auditor Bob --auditor Ann"),
+      "Remaining Cy, Bob 1 1 - (no overlap) Bob, Ann 1 1 0 (about 0 to 7) (nobody) 1 0 - (needs",
+    )
+    expect not says(run_on(checked, findings), "Groups of pages")
+    expect run_on(checked, findings, "--site --auditor Ann")
+      == refusal(1, "a comparison needs at least two auditors")
+  })
+}

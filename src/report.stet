@@ -16,7 +16,7 @@ pub fn write(submitted: Audit, compared: Set<Text>, worth: Threshold) -> Text {
   Analysis { merged, sample, overlap, outcome } = analyzed
   evidence: List<Text> = [
     scope_section(merged, sample),
-    warning_section(submitted, merged, sample),
+    warning_section(submitted, merged, sample.pages),
     overlap_section(sample, overlap),
   ]
 
@@ -50,10 +50,11 @@ fn scope_section(audit: Audit, sample: Sample) -> Text {
   section("Scope", [grid(summary, 0), if left_out.size > 1 { grid(left_out, 0) } else { "" }])
 }
 
-fn warning_section(submitted: Audit, merged: Audit, sample: Sample) -> Text {
+// Only the merged findings on these pages can dispute a category.
+pub fn warning_section(submitted: Audit, merged: Audit, pages: Set<Text>) -> Text {
   messages = warnings.unlisted_pages(submitted)
     + warnings.reused_ids(submitted)
-    + warnings.disputed_categories(merged, sample.pages)
+    + warnings.disputed_categories(merged, pages)
     + warnings.shared_numbering(submitted)
   section("Check the input", messages.map(message => paragraph(message)))
 }

@@ -1,0 +1,41 @@
+// Estimates one group of pages, as a comparison of its own.
+import ./advice { Threshold }
+import ./analysis { Analysis, Conclusions }
+import ./audit { Audit, Finding }
+import ./groups { Group }
+import ./overlap { Overlap }
+
+pub data Comparison {
+  group: Group,
+  found: Size,  // Distinct defects that count in this group.
+  estimate: GroupEstimate?,
+}
+
+pub data GroupEstimate { overlap: Overlap, figures: Conclusions }
+
+// The findings are those that count in this group, after duplicates are merged.
+pub fn Comparison.new(group: Group, findings: [Finding], worth: Threshold) -> Comparison {
+  audit = audit_of(group, findings)
+  Comparison {
+    group,
+    found: audit.defects().size,
+    estimate: estimate(audit, group.auditors, worth),
+  }
+}
+
+// An audit of just this group, so that the work on it doesn't grow with the rest of the site.
+fn audit_of(group: Group, findings: [Finding]) -> Audit {
+  Audit { checked: Map.of(group.auditors.keys(), auditor => (auditor, group.pages)), findings }
+}
+
+fn estimate(audit: Audit, auditors: Set<Text>, worth: Threshold) -> GroupEstimate? {
+  if auditors.size < 2 { return none }
+  analyzed = Analysis(audit, auditors, worth)
+  :estimated(figures) = analyzed.outcome else return none
+  GroupEstimate { overlap: analyzed.overlap, figures }
+}
+
+pub fn GroupEstimate.remaining(self) -> Size { @figures.estimate.remaining }
+
+// An estimate is full unless it's only a minimum.
+pub fn GroupEstimate.is_full(self) -> Bool { not @figures.estimate.is_overtaken() }

@@ -1,0 +1,23 @@
+// Works out the figures for the whole site, starting with the audit as it was handed in.
+import ./advice { Threshold }
+import ./audit { Audit }
+import ./comparison { Comparison }
+import ./duplicates
+import ./groups { Grouping }
+
+pub type Site {
+  pub readonly counted: Audit,  // The merged audit, with each defect's reports in its own group.
+  pub readonly comparisons: List<Comparison>,
+}
+
+pub fn Site.new(submitted: Audit, compared: Set<Text>, worth: Threshold) -> Site {
+  merged = duplicates.merge(submitted)
+  grouping = Grouping(merged, compared)
+  counted = Audit { ..merged, findings: grouping.counted(merged.findings) }
+  findings = grouping.split(counted.findings)
+  comparisons =
+    List.filled_by(findings.size, at => Comparison(grouping.groups[at], findings[at], worth))
+  Site { counted, comparisons }
+}
+
+pub fn Site.found(self) -> Int { @comparisons.sum(comparison => comparison.found) }

@@ -1,0 +1,56 @@
+// Words the report on the whole site, for --site.
+import ./advice { Threshold }
+import ./audit { Audit }
+import ./comparison { Comparison }
+import ./layout { grid, section, stack }
+import ./report
+import ./site { Site }
+
+pub fn write(submitted: Audit, compared: Set<Text>, worth: Threshold) -> Text {
+  site = Site(submitted, compared, worth)
+  pages = submitted.pages()
+  stack([
+    scope_section(site, compared, pages.size),
+    report.warning_section(submitted, site.counted, pages),
+    group_section(site.comparisons),
+  ])
+}
+
+fn scope_section(site: Site, compared: Set<Text>, page_count: Size) -> Text {
+  estimated = site.comparisons.sum(comparison => {
+    if comparison.estimate is none { 0 } else { comparison.group.pages.size }
+  })
+
+  summary: List<List<Text>> = [
+    ["Auditors compared", compared.keys().join(", ")],
+    ["Pages with an estimate", "{estimated} of {page_count}"],
+    ["Defects on all pages", "{site.found()}"],
+  ]
+
+  section("Scope", [grid(summary, 0)])
+}
+
+fn group_section(comparisons: [Comparison]) -> Text {
+  var rows: List<List<Text>> = [["Checked by", "Pages", "Found", "Remaining"]]
+  for comparison in comparisons {
+    group = comparison.group
+    names: Text = if group.auditors.is_empty() {
+      "(nobody)"
+    } else {
+      group.auditors.keys().join(", ")
+    }
+
+    (remaining, remark) = remainder_cells(comparison)
+    rows.push([names, "{group.pages.size}", "{comparison.found}", remaining, remark])
+  }
+
+  section("Groups of pages", [grid(rows, 3)])
+}
+
+fn remainder_cells(comparison: Comparison) -> (Text, Text) {
+  if comparison.group.auditors.size < 2 { return ("-", "(needs two auditors)") }
+  estimate = comparison.estimate else return ("-", "(no overlap)")
+  range = estimate.figures.range
+  remark: Text = if estimate.is_full() { "(about {range.low} to {range.high})" } else { "or more" }
+  ("{estimate.remaining()}", remark)
+}

@@ -1,0 +1,268 @@
+// Checks the printed report on the whole site, beginning with the cases that its owner gave.
+import ./audit { Duplicate }
+import ./helpers { audit_of, names }
+
+// Findings for this many defects, each of them found by just these auditors.
+fn found_by(auditors: Str, count: Size, page: Str, category: Str = "keys") -> List<Text> {
+  var findings = List<Text>()
+  for number in 0..count {
+    id = "{page}-{category}-{number}-{auditors.replace(" ", "-")}"
+    for auditor in auditors.words() { findings.push("{auditor} {page} {id} {category}") }
+  }
+
+  findings
+}
+
+fn audit_with(checked: [Str], findings: [Text]) -> Audit {
+  audit_of(checked, findings.map(line => line[..]))
+}
+
+test "auditors who split the pages in pairs" {
+  checked = ["Ann / /news /pay", "Bob / /news /help", "Cy /help /pay"]
+  findings = found_by("Ann Bob", 4, "/")
+    + found_by("Ann", 4, "/")
+    + found_by("Bob", 3, "/")
+    + found_by("Ann Bob", 3, "/news", "images")
+    + found_by("Ann", 2, "/news", "images")
+    + found_by("Bob", 2, "/news", "images")
+    + found_by("Ann Cy", 2, "/pay", "forms")
+    + found_by("Ann", 3, "/pay", "forms")
+    + found_by("Cy", 2, "/pay", "forms")
+    + found_by("Bob Cy", 3, "/help")
+    + found_by("Bob", 1, "/help")
+    + found_by("Cy", 2, "/help")
+    + found_by("Cy", 1, "/help", "video")
+  expect write(audit_with(checked, findings), names("Ann Bob Cy"), 1) == """
+    Scope
+      Auditors compared       Ann, Bob, Cy
+      Pages with an estimate  4 of 4
+      Defects on all pages    32
+
+    Groups of pages
+      Checked by  Pages  Found  Remaining
+      Ann, Bob        2     18          4  (about 0 to 17)
+      Ann, Cy         1      7          2  (about 0 to 14)
+      Bob, Cy         1      7          1  (about 0 to 8)
+
+    """
+}
+
+test "pages that one auditor checked, or that have no overlap" {
+  checked = ["Ann / /a /b", "Bob / /c /e", "Cy / /d /e"]
+  findings = found_by("Ann Bob Cy", 2, "/")
+    + found_by("Ann Bob", 2, "/")
+    + found_by("Bob Cy", 1, "/")
+    + found_by("Ann", 3, "/")
+    + found_by("Bob", 2, "/")
+    + found_by("Cy", 1, "/")
+    + found_by("Ann", 3, "/a", "forms")
+    + found_by("Bob", 1, "/c")
+    + found_by("Bob", 1, "/e")
+    + found_by("Cy", 2, "/e")
+  expect write(audit_with(checked, findings), names("Ann Bob Cy"), 1) == """
+    Scope
+      Auditors compared       Ann, Bob, Cy
+      Pages with an estimate  1 of 6
+      Defects on all pages    18
+
+    Groups of pages
+      Checked by    Pages  Found  Remaining
+      Ann, Bob, Cy      1     11          3  (about 0 to 17)
+      Bob, Cy           1      3          -  (no overlap)
+      Ann               2      3          -  (needs two auditors)
+      Bob               1      1          -  (needs two auditors)
+      Cy                1      0          -  (needs two auditors)
+
+    """
+}
+
+test "a defect that was reported in two groups" {
+  checked = ["Ann /pay /", "Bob /pay /", "Cy /"]
+  named: List<Text> = [
+    "Ann /pay footer text",
+    "Bob /pay footer text",
+    "Cy / pale-footer contrast",
+    "Ann /pay card keys",
+    "Bob /pay card forms",
+    "Ann /pay card keys",
+  ]
+  findings = named
+    + found_by("Ann Bob", 1, "/")
+    + found_by("Ann", 2, "/")
+    + found_by("Bob", 1, "/")
+    + found_by("Ann", 2, "/pay", "forms")
+    + found_by("Bob", 2, "/pay", "forms")
+  var audit = audit_with(checked, findings)
+  audit.duplicates = [Duplicate { defect: "pale-footer", same_as: "footer" }]
+  expect write(audit, names("Ann Bob Cy"), 1) == """
+    Scope
+      Auditors compared       Ann, Bob, Cy
+      Pages with an estimate  2 of 2
+      Defects on all pages    10
+
+    Check the input
+      "card" was given several categories (keys, forms), and counts under forms.
+
+    Groups of pages
+      Checked by    Pages  Found  Remaining
+      Ann, Bob, Cy      1      5          3  (about 0 to 19)
+      Ann, Bob          1      5          2  (about 0 to 15)
+
+    """
+}
+
+test "no overlap in any group" {
+  checked = ["Ann /", "Bob / /pay", "Cy /pay"]
+  named: List<Text> = ["Ann / menu keys", "Bob /pay menu keys", "Cy /pay menu keys"]
+  findings = named + found_by("Bob", 1, "/") + found_by("Cy", 2, "/pay", "forms")
+  expect write(audit_with(checked, findings), names("Ann Bob Cy"), 1) == """
+    Scope
+      Auditors compared       Ann, Bob, Cy
+      Pages with an estimate  0 of 2
+      Defects on all pages    4
+
+    Groups of pages
+      Checked by  Pages  Found  Remaining
+      Ann, Bob        1      2          -  (no overlap)
+      Bob, Cy         1      2          -  (no overlap)
+
+    """
+}
+
+test "auditors outside a group's comparison" {
+  checked = ["Ann / /pay", "Bob / /pay /help", "Cy / /help", "Dee / /blog"]
+  findings = found_by("Ann Bob Cy", 2, "/")
+    + found_by("Ann", 1, "/")
+    + found_by("Bob", 1, "/")
+    + found_by("Dee", 2, "/")
+    + found_by("Dee", 1, "/blog", "text")
+    + found_by("Ann Bob", 1, "/pay", "forms")
+    + found_by("Ann", 3, "/pay", "forms")
+    + found_by("Bob", 2, "/pay", "forms")
+    + found_by("Cy", 1, "/pay", "forms")
+    + found_by("Bob Cy", 2, "/help")
+    + found_by("Bob", 1, "/help")
+  expect write(audit_with(checked, findings), names("Cy Bob Ann"), 1) == """
+    Scope
+      Auditors compared       Cy, Bob, Ann
+      Pages with an estimate  3 of 4
+      Defects on all pages    17
+
+    Check the input
+      Cy has findings on "/pay", but isn't listed as having checked it.
+
+    Groups of pages
+      Checked by    Pages  Found  Remaining
+      Cy, Bob, Ann      1      6          0  or more
+      Cy, Bob           1      3          0  (about 0 to 8)
+      Bob, Ann          1      7          2  (about 0 to 19)
+      (nobody)          1      1          -  (needs two auditors)
+
+    """
+}
+
+test "a site that needs no more reviews" {
+  checked = ["Ann /", "Bob / /pay", "Cy /pay"]
+  findings = found_by("Ann Bob", 9, "/")
+    + found_by("Ann", 2, "/")
+    + found_by("Bob", 3, "/")
+    + found_by("Bob Cy", 8, "/pay", "forms")
+    + found_by("Bob", 3, "/pay", "forms")
+    + found_by("Cy", 3, "/pay", "forms")
+  expect write(audit_with(checked, findings), names("Ann Bob Cy"), 4) == """
+    Scope
+      Auditors compared       Ann, Bob, Cy
+      Pages with an estimate  2 of 2
+      Defects on all pages    28
+
+    Groups of pages
+      Checked by  Pages  Found  Remaining
+      Ann, Bob        1     14          1  (about 0 to 6)
+      Bob, Cy         1     14          1  (about 0 to 8)
+
+    """
+}
+
+test "groups that would each stop, but together might pay for a review" {
+  checked = ["Ann /", "Bob / /pay", "Cy /pay"]
+  findings = found_by("Ann Bob", 9, "/")
+    + found_by("Ann", 2, "/")
+    + found_by("Bob", 3, "/")
+    + found_by("Bob Cy", 8, "/pay", "forms")
+    + found_by("Bob", 3, "/pay", "forms")
+    + found_by("Cy", 3, "/pay", "forms")
+  expect write(audit_with(checked, findings), names("Ann Bob Cy"), 3) == """
+    Scope
+      Auditors compared       Ann, Bob, Cy
+      Pages with an estimate  2 of 2
+      Defects on all pages    28
+
+    Groups of pages
+      Checked by  Pages  Found  Remaining
+      Ann, Bob        1     14          1  (about 0 to 6)
+      Bob, Cy         1     14          1  (about 0 to 8)
+
+    """
+}
+
+test "groups that would each stop, but together leave over a fifth" {
+  checked = ["Ann / /pay", "Bob / /pay", "Cy / /pay", "Dee / /pay", "Eli /", "Fay /pay"]
+  findings = found_by("Ann Bob Cy Dee Eli", 1, "/")
+    + found_by("Ann Bob", 2, "/")
+    + found_by("Cy Dee", 2, "/")
+    + found_by("Bob", 1, "/")
+    + found_by("Cy", 1, "/")
+    + found_by("Dee", 1, "/")
+    + found_by("Eli", 1, "/")
+    + found_by("Ann", 2, "/")
+    + found_by("Ann Bob Cy Dee Fay", 1, "/pay")
+    + found_by("Ann Bob", 2, "/pay")
+    + found_by("Cy Dee", 2, "/pay")
+    + found_by("Bob", 1, "/pay")
+    + found_by("Cy", 1, "/pay")
+    + found_by("Dee", 1, "/pay")
+    + found_by("Fay", 1, "/pay")
+    + found_by("Ann", 2, "/pay")
+  expect write(audit_with(checked, findings), names("Ann Bob Cy Dee Eli Fay"), 6) == """
+    Scope
+      Auditors compared       Ann, Bob, Cy, Dee, Eli, Fay
+      Pages with an estimate  2 of 2
+      Defects on all pages    22
+
+    Groups of pages
+      Checked by              Pages  Found  Remaining
+      Ann, Bob, Cy, Dee, Eli      1     11          3  (about 0 to 16)
+      Ann, Bob, Cy, Dee, Fay      1     11          3  (about 0 to 16)
+
+    """
+}
+
+// The report on all of the auditors, with single spaces between its words.
+fn prose(checked: [Str], findings: [Text], worth: Threshold = 1) -> Text {
+  audit = audit_with(checked, findings)
+  write(audit, Set.of(audit.checked.keys()), worth).words().list().join(" ")
+}
+
+test "only reports in a defect's own group dispute its category, in the order of the findings" {
+  findings: List<Text> = [
+    "Ann /b late keys",
+    "Ann /b late forms",
+    "Ann /b calm video",
+    "Ann / calm keys",
+    "Ann / early keys",
+    "Bob / early text",
+    "Ann /b early video",
+  ]
+
+  expect prose(["Ann / /b", "Bob /"], findings).contains(
+    `Check the input "late" was given several categories (keys, forms), and counts under keys. `
+      + `"early" was given several categories (keys, text), and counts under keys. Groups of`
+  )
+}
+
+test "the other warnings take in reports that don't count" {
+  report = prose(["Ann /", "Bob /"], ["Ann / d1", "Bob /stray d1"])
+  expect report.contains(`Bob has findings on "/stray", but`)
+  expect report.contains(`"d1" counts as one defect, though its finders (Ann, Bob)`)
+  expect report.contains("Pages with an estimate 0 of 2 Defects on all pages 1 ")
+}
