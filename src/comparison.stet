@@ -35,6 +35,15 @@ fn estimate(audit: Audit, auditors: Set<Text>, worth: Threshold) -> GroupEstimat
   GroupEstimate { overlap: analyzed.overlap, figures }
 }
 
+// What this group adds to the site's remainder.
+pub fn Comparison.remaining(self) -> Size {
+  if @estimate is some(estimate) { estimate.remaining() } else { 0 }
+}
+
+pub fn Comparison.has_full_estimate(self) -> Bool {
+  @estimate is some(estimate) and estimate.is_full()
+}
+
 pub fn GroupEstimate.remaining(self) -> Size { @figures.estimate.remaining }
 
 // An estimate is full unless it's only a minimum.

@@ -113,29 +113,33 @@ fn no_estimate_sections(reason: NoEstimate, auditor_count: Size) -> List<Text> {
 }
 
 fn estimate_section(estimate: Estimate, range: Interval, overlap: Overlap) -> Text {
-  figures: List<List<Text>> = [
-    ["Distinct defects found", "{estimate.found}"],
-    ["Likely remaining", "{estimate.remaining}", range_remark(estimate, range)],
-    ["Estimated total", "{estimate.total()}"],
-  ]
-
+  shown_range: Interval? = if estimate.is_overtaken() { none } else { range }
   section("Estimate for the shared pages", [
-    grid(figures, 1),
-    paragraph("These figures run low if some defects are much harder to find than others."),
-    thin_overlap_note(overlap),
+    totals(estimate.found, estimate.remaining, estimate.total(), shown_range),
+    thin_overlap_note(overlap.is_thin()),
     other_auditors_note(estimate),
     other_pages_note(estimate),
     estimator_table(overlap),
   ])
 }
 
-fn range_remark(estimate: Estimate, range: Interval) -> Text {
-  if estimate.is_overtaken() { return "or more" }
-  "(95% range: about {range.low} to {range.high})"
+// The main figures, with the caution that follows every total. A minimum has no range.
+pub fn totals(found: Size, remaining: Size, total: Int, range: Interval?) -> Text {
+  remark = range.map(ends => "(95% range: about {ends.low} to {ends.high})") else "or more"
+  figures: List<List<Text>> = [
+    ["Distinct defects found", "{found}"],
+    ["Likely remaining", "{remaining}", remark],
+    ["Estimated total", "{total}"],
+  ]
+
+  stack([
+    grid(figures, 1),
+    paragraph("These figures run low if some defects are much harder to find than others."),
+  ])
 }
 
-fn thin_overlap_note(overlap: Overlap) -> Text {
-  if not overlap.is_thin() { return "" }
+pub fn thin_overlap_note(is_thin: Bool) -> Text {
+  if not is_thin { return "" }
   paragraph("The overlap is thin, so these figures are rough and probably too low.")
 }
 

@@ -4,10 +4,12 @@ import ./audit { Audit }
 import ./comparison { Comparison }
 import ./duplicates
 import ./groups { Grouping }
+import ./site_estimate { SiteEstimate }
 
 pub type Site {
   pub readonly counted: Audit,  // The merged audit, with each defect's reports in its own group.
   pub readonly comparisons: List<Comparison>,
+  pub readonly estimate: SiteEstimate?,
 }
 
 pub fn Site.new(submitted: Audit, compared: Set<Text>, worth: Threshold) -> Site {
@@ -17,7 +19,8 @@ pub fn Site.new(submitted: Audit, compared: Set<Text>, worth: Threshold) -> Site
   findings = grouping.split(counted.findings)
   comparisons =
     List.filled_by(findings.size, at => Comparison(grouping.groups[at], findings[at], worth))
-  Site { counted, comparisons }
+  estimate = site_estimate.add_up(comparisons)
+  Site { counted, comparisons, estimate }
 }
 
 pub fn Site.found(self) -> Int { @comparisons.sum(comparison => comparison.found) }

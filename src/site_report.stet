@@ -2,9 +2,10 @@
 import ./advice { Threshold }
 import ./audit { Audit }
 import ./comparison { Comparison }
-import ./layout { grid, section, stack }
+import ./layout { grid, paragraph, section, stack }
 import ./report
 import ./site { Site }
+import ./site_estimate { SiteEstimate }
 
 pub fn write(submitted: Audit, compared: Set<Text>, worth: Threshold) -> Text {
   site = Site(submitted, compared, worth)
@@ -13,6 +14,7 @@ pub fn write(submitted: Audit, compared: Set<Text>, worth: Threshold) -> Text {
     scope_section(site, compared, pages.size),
     report.warning_section(submitted, site.counted, pages),
     group_section(site.comparisons),
+    section("Estimate for the whole site", estimate_blocks(site.estimate)),
   ])
 }
 
@@ -53,4 +55,15 @@ fn remainder_cells(comparison: Comparison) -> (Text, Text) {
   range = estimate.figures.range
   remark: Text = if estimate.is_full() { "(about {range.low} to {range.high})" } else { "or more" }
   ("{estimate.remaining()}", remark)
+}
+
+fn estimate_blocks(offered: SiteEstimate?) -> List<Text> {
+  estimate = offered
+    else return [paragraph("No total is offered, because no group of pages has any overlap.")]
+  minimum = paragraph("Not every page has a full estimate, so the total is only a minimum.")
+  [
+    report.totals(estimate.found, estimate.remaining, estimate.total(), estimate.range),
+    report.thin_overlap_note(estimate.is_thin),
+    if estimate.range is none { minimum } else { "" },
+  ]
 }

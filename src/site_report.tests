@@ -44,6 +44,15 @@ test "auditors who split the pages in pairs" {
       Ann, Cy         1      7          2  (about 0 to 14)
       Bob, Cy         1      7          1  (about 0 to 8)
 
+    Estimate for the whole site
+      Distinct defects found  32
+      Likely remaining         7  (95% range: about 2 to 27)
+      Estimated total         39
+
+      These figures run low if some defects are much harder to find than others.
+
+      The overlap is thin, so these figures are rough and probably too low.
+
     """
 }
 
@@ -72,6 +81,15 @@ test "pages that one auditor checked, or that have no overlap" {
       Ann               2      3          -  (needs two auditors)
       Bob               1      1          -  (needs two auditors)
       Cy                1      0          -  (needs two auditors)
+
+    Estimate for the whole site
+      Distinct defects found  18
+      Likely remaining         3  or more
+      Estimated total         21
+
+      These figures run low if some defects are much harder to find than others.
+
+      Not every page has a full estimate, so the total is only a minimum.
 
     """
 }
@@ -108,6 +126,15 @@ test "a defect that was reported in two groups" {
       Ann, Bob, Cy      1      5          3  (about 0 to 19)
       Ann, Bob          1      5          2  (about 0 to 15)
 
+    Estimate for the whole site
+      Distinct defects found  10
+      Likely remaining         5  (95% range: about 1 to 26)
+      Estimated total         15
+
+      These figures run low if some defects are much harder to find than others.
+
+      The overlap is thin, so these figures are rough and probably too low.
+
     """
 }
 
@@ -125,6 +152,9 @@ test "no overlap in any group" {
       Checked by  Pages  Found  Remaining
       Ann, Bob        1      2          -  (no overlap)
       Bob, Cy         1      2          -  (no overlap)
+
+    Estimate for the whole site
+      No total is offered, because no group of pages has any overlap.
 
     """
 }
@@ -158,6 +188,17 @@ test "auditors outside a group's comparison" {
       Bob, Ann          1      7          2  (about 0 to 19)
       (nobody)          1      1          -  (needs two auditors)
 
+    Estimate for the whole site
+      Distinct defects found  17
+      Likely remaining         2  or more
+      Estimated total         19
+
+      These figures run low if some defects are much harder to find than others.
+
+      The overlap is thin, so these figures are rough and probably too low.
+
+      Not every page has a full estimate, so the total is only a minimum.
+
     """
 }
 
@@ -180,6 +221,13 @@ test "a site that needs no more reviews" {
       Ann, Bob        1     14          1  (about 0 to 6)
       Bob, Cy         1     14          1  (about 0 to 8)
 
+    Estimate for the whole site
+      Distinct defects found  28
+      Likely remaining         2  (95% range: about 0 to 11)
+      Estimated total         30
+
+      These figures run low if some defects are much harder to find than others.
+
     """
 }
 
@@ -201,6 +249,13 @@ test "groups that would each stop, but together might pay for a review" {
       Checked by  Pages  Found  Remaining
       Ann, Bob        1     14          1  (about 0 to 6)
       Bob, Cy         1     14          1  (about 0 to 8)
+
+    Estimate for the whole site
+      Distinct defects found  28
+      Likely remaining         2  (95% range: about 0 to 11)
+      Estimated total         30
+
+      These figures run low if some defects are much harder to find than others.
 
     """
 }
@@ -233,6 +288,13 @@ test "groups that would each stop, but together leave over a fifth" {
       Checked by              Pages  Found  Remaining
       Ann, Bob, Cy, Dee, Eli      1     11          3  (about 0 to 16)
       Ann, Bob, Cy, Dee, Fay      1     11          3  (about 0 to 16)
+
+    Estimate for the whole site
+      Distinct defects found  22
+      Likely remaining         6  (95% range: about 1 to 25)
+      Estimated total         28
+
+      These figures run low if some defects are much harder to find than others.
 
     """
 }

@@ -1,0 +1,45 @@
+// Adds the groups' estimates up to one for the whole site.
+import ./comparison { Comparison }
+import ./interval { Interval }
+
+pub data SiteEstimate {
+  found: Size,       // Distinct defects that anyone found on any page.
+  remaining: Size,   // The sum of the groups' remainders.
+  range: Interval?,  // There's none if the total is only a minimum.
+  is_thin: Bool,     // Whether the overlap is thin in any estimated group.
+}
+
+pub fn add_up(comparisons: [Comparison]) -> SiteEstimate? {
+  estimates = comparisons.filter_map(comparison => comparison.estimate)
+  if estimates.is_empty() { return none }
+
+  remaining = comparisons.sum(comparison => comparison.remaining())
+  below = combined(estimates.map(estimate => estimate.remaining() - estimate.figures.range.low))
+  above = combined(estimates.map(estimate => estimate.figures.range.high - estimate.remaining()))
+  is_full = comparisons.all(comparison => comparison.has_full_estimate())
+  SiteEstimate {
+    found: comparisons.sum(comparison => comparison.found),
+    remaining,
+    range: if is_full {
+      Interval { low: remaining - below, high: remaining + above }
+    } else {
+      none
+    },
+    is_thin: estimates.any(estimate => estimate.overlap.is_thin()),
+  }
+}
+
+pub fn SiteEstimate.total(self) -> Int { @found + @remaining }
+
+// The square root, rounded up, of the summed squares. Those can be too large for an Int, or to be
+// exact in floating point, so this searches for it. It's never above the plain sum.
+fn combined(distances: [Size]) -> Size {
+  squares = distances.sum(distance => i128(distance) * distance)
+  var low = 0, high = distances.sum()
+  while low < high {
+    middle = low + (high - low) / 2
+    if i128(middle) * middle < squares { low = middle + 1 } else { high = middle }
+  }
+
+  low
+}
