@@ -116,7 +116,7 @@ pub spec fn is_tally(overlap: Overlap, audit: Audit, compared: Set<Text>) -> Boo
 fn conclude(merged: Audit, sample: Sample, overlap: Overlap, worth: Threshold) -> Outcome {
   estimate = Estimate(merged, sample) catch reason { return :no_estimate(reason) }
   range = Interval(estimate, overlap)
-  listed = categories.tabulate(merged, sample)
+  listed = categories.tabulate(merged, sample.pages, sample.finders)
   :estimated(Conclusions {
     estimate,
     range,

@@ -3,7 +3,6 @@
 import ./audit { Audit }
 import ./estimators { lone_pairs }
 import ./input { name_key }
-import ./sample { Sample }
 
 const uncategorized = "(no category)"
 
@@ -42,23 +41,24 @@ pub fn winner(choices: Votes) -> Text {
     else panic("a defect is only listed once it has a vote")
 }
 
-// The categories of the defects on the shared pages, in alphabetical order.
-pub fn tabulate(audit: Audit, sample: Sample) -> List<Category> {
+// The categories of the defects on these pages, in alphabetical order. `finders` has the compared
+// auditors who found each defect there.
+pub fn tabulate(audit: Audit, pages: Set<Text>, finders: Map<Text, Set<Text>>) -> List<Category> {
   // No defect is lost, or counted under two categories.
-  claim result.sum(category => category.found) == audit.defects_on(sample.pages).size
+  claim result.sum(category => category.found) == audit.defects_on(pages).size
 
-  by_defect = votes(audit, sample.pages)
+  by_defect = votes(audit, pages)
   var by_name = Map<Text, Category>()
-  defects = audit.defects_on(sample.pages)
+  defects = audit.defects_on(pages)
   for defect in defects {
     invariant by_name.values().sum(category => category.found) == defects.size - _rest.size()
 
     name: Text = if by_defect.get(defect) is some(cast) { winner(cast) } else { uncategorized }
-    finder_count = sample.finders.get(defect)?.size else 0
+    finder_count = finders.get(defect)?.size else 0
     edit category = by_name.get_or_insert(name, Category { name })
     category.found += 1
     if finder_count == 1 {
-      category.alone.get_or_insert(sample.finders[defect].key_at(0), 0) += 1
+      category.alone.get_or_insert(finders[defect].key_at(0), 0) += 1
     }
 
     if finder_count == 2 { category.twice += 1 }

@@ -1,8 +1,10 @@
 import ./helpers { audit_of, names }
+import ./sample { Sample }
 
 fn categories_of(findings: [Str]) -> List<Category> {
   audit = audit_of(["ann / /b", "bob /", "cy /"], findings)
-  tabulate(audit, Sample(audit, names("ann bob cy")))
+  sample = Sample(audit, names("ann bob cy"))
+  tabulate(audit, sample.pages, sample.finders)
 }
 
 fn category_of(findings: [Str]) -> Text { categories_of(findings)[0].name }

@@ -2,6 +2,7 @@
 import ./advice { Threshold }
 import ./analysis { Analysis, Conclusions }
 import ./audit { Audit, Finding }
+import ./categories { Category }
 import ./groups { Group }
 import ./overlap { Overlap }
 
@@ -9,18 +10,32 @@ pub data Comparison {
   group: Group,
   found: Size,  // Distinct defects that count in this group.
   estimate: GroupEstimate?,
+  categories: List<CategoryShare>,
 }
 
 pub data GroupEstimate { overlap: Overlap, figures: Conclusions }
 
+pub data CategoryShare {
+  name: Text,
+  found: Size = 0,
+  remaining: Size = 0,
+  has_overlap: Bool = false,
+}
+
 // The findings are those that count in this group, after duplicates are merged.
 pub fn Comparison.new(group: Group, findings: [Finding], worth: Threshold) -> Comparison {
   audit = audit_of(group, findings)
-  Comparison {
-    group,
-    found: audit.defects().size,
-    estimate: estimate(audit, group.auditors, worth),
+  estimate = estimate_of(audit, group.auditors, worth)
+  shares = match estimate {
+    some(offered) => with_shares(offered.figures.categories, offered.figures.shares)
+    none => {
+      // There's no overlap here, and no remainder to share, so it doesn't matter who found what.
+      listed = categories.tabulate(audit, group.pages, finders: Map())
+      with_shares(listed, List.filled(listed.size, 0))
+    }
   }
+
+  Comparison { group, found: audit.defects().size, estimate, categories: shares }
 }
 
 // An audit of just this group, so that the work on it doesn't grow with the rest of the site.
@@ -28,11 +43,18 @@ fn audit_of(group: Group, findings: [Finding]) -> Audit {
   Audit { checked: Map.of(group.auditors.keys(), auditor => (auditor, group.pages)), findings }
 }
 
-fn estimate(audit: Audit, auditors: Set<Text>, worth: Threshold) -> GroupEstimate? {
+fn estimate_of(audit: Audit, auditors: Set<Text>, worth: Threshold) -> GroupEstimate? {
   if auditors.size < 2 { return none }
   analyzed = Analysis(audit, auditors, worth)
   :estimated(figures) = analyzed.outcome else return none
   GroupEstimate { overlap: analyzed.overlap, figures }
+}
+
+fn with_shares(listed: [Category], shares: [Int]) -> List<CategoryShare> {
+  List.filled_by(listed.size, at => {
+    Category { name, found, has_overlap, .. } = listed[at]
+    CategoryShare { name, found, remaining: shares[at], has_overlap }
+  })
 }
 
 // What this group adds to the site's remainder.

@@ -181,12 +181,18 @@ fn category_section(listed: [Category], shares: [Int]) -> Text {
   for at, category in listed {
     counts = [category.found, category.once(), category.twice, shares[at]]
     var row: List<Text> = [category.name] + counts.map(count => "{count}")
-    if not category.has_overlap { row.push("(a guess: no overlap)") }
+    if not category.has_overlap { row.push(guess_remark) }
     rows.push(row)
   }
 
-  caution = paragraph("Shares are rounded, so a 0 doesn't mean that a category is clear.")
-  section("Likely remainder by category", [grid(rows, 4), if shares.has(0) { caution } else { "" }])
+  section("Likely remainder by category", [grid(rows, 4), zero_share_note(shares)])
+}
+
+pub const guess_remark = "(a guess: no overlap)"
+
+pub fn zero_share_note(shares: [Int]) -> Text {
+  if not shares.has(0) { return "" }
+  paragraph("Shares are rounded, so a 0 doesn't mean that a category is clear.")
 }
 
 fn advice_section(

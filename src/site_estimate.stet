@@ -1,5 +1,6 @@
 // Adds the groups' estimates up to one for the whole site.
-import ./comparison { Comparison }
+import ./comparison { CategoryShare, Comparison }
+import ./input { name_key }
 import ./interval { Interval }
 
 pub data SiteEstimate {
@@ -7,6 +8,7 @@ pub data SiteEstimate {
   remaining: Size,   // The sum of the groups' remainders.
   range: Interval?,  // There's none if the total is only a minimum.
   is_thin: Bool,     // Whether the overlap is thin in any estimated group.
+  categories: List<CategoryShare>,
 }
 
 pub fn add_up(comparisons: [Comparison]) -> SiteEstimate? {
@@ -26,10 +28,24 @@ pub fn add_up(comparisons: [Comparison]) -> SiteEstimate? {
       none
     },
     is_thin: estimates.any(estimate => estimate.overlap.is_thin()),
+    categories: by_category(comparisons.flat_map(comparison => comparison.categories)),
   }
 }
 
 pub fn SiteEstimate.total(self) -> Int { @found + @remaining }
+
+// One entry for each category, in alphabetical order.
+fn by_category(shares: [CategoryShare]) -> List<CategoryShare> {
+  var by_name = Map<Text, CategoryShare>()
+  for share in shares {
+    edit sum = by_name.get_or_insert(share.name, CategoryShare { name: share.name })
+    sum.found += share.found
+    sum.remaining += share.remaining
+    if share.has_overlap { sum.has_overlap = true }
+  }
+
+  by_name.values().sorted_by(category => name_key(category.name))
+}
 
 // The square root, rounded up, of the summed squares. Those can be too large for an Int, or to be
 // exact in floating point, so this searches for it. It's never above the plain sum.

@@ -1,7 +1,7 @@
 // Words the report on the whole site, for --site.
 import ./advice { Threshold }
 import ./audit { Audit }
-import ./comparison { Comparison }
+import ./comparison { CategoryShare, Comparison }
 import ./layout { grid, paragraph, section, stack }
 import ./report
 import ./site { Site }
@@ -15,6 +15,7 @@ pub fn write(submitted: Audit, compared: Set<Text>, worth: Threshold) -> Text {
     report.warning_section(submitted, site.counted, pages),
     group_section(site.comparisons),
     section("Estimate for the whole site", estimate_blocks(site.estimate)),
+    if site.estimate is some(estimate) { category_section(estimate.categories) } else { "" },
   ])
 }
 
@@ -66,4 +67,16 @@ fn estimate_blocks(offered: SiteEstimate?) -> List<Text> {
     report.thin_overlap_note(estimate.is_thin),
     if estimate.range is none { minimum } else { "" },
   ]
+}
+
+fn category_section(categories: [CategoryShare]) -> Text {
+  var rows: List<List<Text>> = [["Category", "Found", "Remaining"]]
+  for category in categories {
+    var row: List<Text> = [category.name, "{category.found}", "{category.remaining}"]
+    if not category.has_overlap { row.push(report.guess_remark) }
+    rows.push(row)
+  }
+
+  shares = categories.map(category => category.remaining)
+  section("Likely remainder by category", [grid(rows, 2), report.zero_share_note(shares)])
 }

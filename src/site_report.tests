@@ -53,6 +53,15 @@ test "auditors who split the pages in pairs" {
 
       The overlap is thin, so these figures are rough and probably too low.
 
+    Likely remainder by category
+      Category  Found  Remaining
+      forms         7          2
+      images        7          1
+      keys         17          4
+      video         1          0  (a guess: no overlap)
+
+      Shares are rounded, so a 0 doesn't mean that a category is clear.
+
     """
 }
 
@@ -90,6 +99,13 @@ test "pages that one auditor checked, or that have no overlap" {
       These figures run low if some defects are much harder to find than others.
 
       Not every page has a full estimate, so the total is only a minimum.
+
+    Likely remainder by category
+      Category  Found  Remaining
+      forms         3          0  (a guess: no overlap)
+      keys         15          3
+
+      Shares are rounded, so a 0 doesn't mean that a category is clear.
 
     """
 }
@@ -134,6 +150,12 @@ test "a defect that was reported in two groups" {
       These figures run low if some defects are much harder to find than others.
 
       The overlap is thin, so these figures are rough and probably too low.
+
+    Likely remainder by category
+      Category  Found  Remaining
+      contrast      1          1  (a guess: no overlap)
+      forms         5          2
+      keys          4          2
 
     """
 }
@@ -199,6 +221,14 @@ test "auditors outside a group's comparison" {
 
       Not every page has a full estimate, so the total is only a minimum.
 
+    Likely remainder by category
+      Category  Found  Remaining
+      forms         7          2
+      keys          9          0
+      text          1          0  (a guess: no overlap)
+
+      Shares are rounded, so a 0 doesn't mean that a category is clear.
+
     """
 }
 
@@ -228,6 +258,11 @@ test "a site that needs no more reviews" {
 
       These figures run low if some defects are much harder to find than others.
 
+    Likely remainder by category
+      Category  Found  Remaining
+      forms        14          1
+      keys         14          1
+
     """
 }
 
@@ -256,6 +291,11 @@ test "groups that would each stop, but together might pay for a review" {
       Estimated total         30
 
       These figures run low if some defects are much harder to find than others.
+
+    Likely remainder by category
+      Category  Found  Remaining
+      forms        14          1
+      keys         14          1
 
     """
 }
@@ -296,6 +336,10 @@ test "groups that would each stop, but together leave over a fifth" {
 
       These figures run low if some defects are much harder to find than others.
 
+    Likely remainder by category
+      Category  Found  Remaining
+      keys         22          6
+
     """
 }
 
@@ -327,4 +371,14 @@ test "the other warnings take in reports that don't count" {
   expect report.contains(`Bob has findings on "/stray", but`)
   expect report.contains(`"d1" counts as one defect, though its finders (Ann, Bob)`)
   expect report.contains("Pages with an estimate 0 of 2 Defects on all pages 1 ")
+}
+
+test "a category is only a guess if no group has an overlap in it" {
+  findings = found_by("Ann Bob", 1, "/", "Video")
+    + found_by("Ann", 1, "/", "forms")
+    + found_by("Bob Cy", 1, "/b", "forms")
+    + found_by("Cy", 1, "/b", "Video")
+    + found_by("Cy", 2, "/c", "")
+  expect prose(["Ann /", "Bob / /b", "Cy /b /c"], findings)
+    .contains("Remaining (no category) 2 0 (a guess: no overlap) forms 2 0 Video 2 0 Shares are")
 }
