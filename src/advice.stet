@@ -63,7 +63,9 @@ pub fn Yield.new(overlap: Overlap, remaining: Size) -> Yield {
   Yield { tenths: Int(10 * i128(remaining) * overlap.once / divisor) }
 }
 
-fn Yield.whole(self) -> Size { @tenths / 10 }
+pub fn Yield.sum(yields: [Yield]) -> Yield { Yield { tenths: yields.sum(each => each.tenths) } }
+
+pub fn Yield.whole(self) -> Size { @tenths / 10 }
 
 pub Yield is Shown {
   fn text(self) -> Text { "{@whole()}.{@tenths % 10}" }

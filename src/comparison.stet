@@ -1,5 +1,5 @@
 // Estimates one group of pages, as a comparison of its own.
-import ./advice { Threshold }
+import ./advice { Threshold, Yield }
 import ./analysis { Analysis, Conclusions }
 import ./audit { Audit, Finding }
 import ./categories { Category }
@@ -66,7 +66,15 @@ pub fn Comparison.has_full_estimate(self) -> Bool {
   @estimate is some(estimate) and estimate.is_full()
 }
 
+pub fn Comparison.says_stop(self) -> Bool {
+  @estimate is some(estimate) and estimate.figures.verdict is :not_worthwhile
+}
+
 pub fn GroupEstimate.remaining(self) -> Size { @figures.estimate.remaining }
 
 // An estimate is full unless it's only a minimum.
 pub fn GroupEstimate.is_full(self) -> Bool { not @figures.estimate.is_overtaken() }
+
+pub fn GroupEstimate.likely_yield(self) -> Yield { Yield(@overlap, @remaining()) }
+
+pub fn GroupEstimate.top_yield(self) -> Yield { Yield(@overlap, @figures.range.high) }

@@ -4,12 +4,15 @@ import ./audit { Audit }
 import ./comparison { Comparison }
 import ./duplicates
 import ./groups { Grouping }
+import ./site_advice { Forecast, SiteVerdict }
 import ./site_estimate { SiteEstimate }
 
 pub type Site {
   pub readonly counted: Audit,  // The merged audit, with each defect's reports in its own group.
   pub readonly comparisons: List<Comparison>,
   pub readonly estimate: SiteEstimate?,
+  pub readonly forecast: Forecast?,
+  pub readonly verdict: SiteVerdict,
 }
 
 pub fn Site.new(submitted: Audit, compared: Set<Text>, worth: Threshold) -> Site {
@@ -20,7 +23,9 @@ pub fn Site.new(submitted: Audit, compared: Set<Text>, worth: Threshold) -> Site
   comparisons =
     List.filled_by(findings.size, at => Comparison(grouping.groups[at], findings[at], worth))
   estimate = site_estimate.add_up(comparisons)
-  Site { counted, comparisons, estimate }
+  forecast = site_advice.forecast(comparisons)
+  verdict = site_advice.verdict(comparisons, estimate, forecast, worth)
+  Site { counted, comparisons, estimate, forecast, verdict }
 }
 
 pub fn Site.found(self) -> Int { @comparisons.sum(comparison => comparison.found) }

@@ -16,6 +16,7 @@ pub fn write(submitted: Audit, compared: Set<Text>, worth: Threshold) -> Text {
     group_section(site.comparisons),
     section("Estimate for the whole site", estimate_blocks(site.estimate)),
     if site.estimate is some(estimate) { category_section(estimate.categories) } else { "" },
+    advice_section(site, worth),
   ])
 }
 
@@ -79,4 +80,22 @@ fn category_section(categories: [CategoryShare]) -> Text {
 
   shares = categories.map(category => category.remaining)
   section("Likely remainder by category", [grid(rows, 2), report.zero_share_note(shares)])
+}
+
+fn advice_section(site: Site, worth: Threshold) -> Text {
+  conclusion = match site.verdict {
+    :worthwhile => "is worthwhile."
+    :unclear => "may be worthwhile."
+    :not_worthwhile => "is not worthwhile, unless it uses a different method."
+  }
+
+  forecast = site.forecast.map(
+    yields => paragraph(
+      "One more auditor like these should find about {yields.likely} new defects on the pages with a "
+        + "full estimate, or {yields.at_top} at the top of their ranges. A review counts as "
+        + "worthwhile if it finds at least {worth}."
+    )
+  )
+
+  section("Advice", [paragraph("Another review {conclusion}"), forecast else ""])
 }

@@ -62,6 +62,13 @@ test "auditors who split the pages in pairs" {
 
       Shares are rounded, so a 0 doesn't mean that a category is clear.
 
+    Advice
+      Another review is worthwhile.
+
+      One more auditor like these should find about 4.0 new defects on the pages
+      with a full estimate, or 7.8 at the top of their ranges. A review counts as
+      worthwhile if it finds at least 1.
+
     """
 }
 
@@ -106,6 +113,13 @@ test "pages that one auditor checked, or that have no overlap" {
       keys         15          3
 
       Shares are rounded, so a 0 doesn't mean that a category is clear.
+
+    Advice
+      Another review is worthwhile.
+
+      One more auditor like these should find about 1.2 new defects on the pages
+      with a full estimate, or 1.7 at the top of their ranges. A review counts as
+      worthwhile if it finds at least 1.
 
     """
 }
@@ -157,6 +171,13 @@ test "a defect that was reported in two groups" {
       forms         5          2
       keys          4          2
 
+    Advice
+      Another review is worthwhile.
+
+      One more auditor like these should find about 1.9 new defects on the pages
+      with a full estimate, or 2.9 at the top of their ranges. A review counts as
+      worthwhile if it finds at least 1.
+
     """
 }
 
@@ -177,6 +198,9 @@ test "no overlap in any group" {
 
     Estimate for the whole site
       No total is offered, because no group of pages has any overlap.
+
+    Advice
+      Another review may be worthwhile.
 
     """
 }
@@ -229,6 +253,13 @@ test "auditors outside a group's comparison" {
 
       Shares are rounded, so a 0 doesn't mean that a category is clear.
 
+    Advice
+      Another review is worthwhile.
+
+      One more auditor like these should find about 1.1 new defects on the pages
+      with a full estimate, or 2.6 at the top of their ranges. A review counts as
+      worthwhile if it finds at least 1.
+
     """
 }
 
@@ -263,6 +294,13 @@ test "a site that needs no more reviews" {
       forms        14          1
       keys         14          1
 
+    Advice
+      Another review is not worthwhile, unless it uses a different method.
+
+      One more auditor like these should find about 1.4 new defects on the pages
+      with a full estimate, or 3.8 at the top of their ranges. A review counts as
+      worthwhile if it finds at least 4.
+
     """
 }
 
@@ -296,6 +334,13 @@ test "groups that would each stop, but together might pay for a review" {
       Category  Found  Remaining
       forms        14          1
       keys         14          1
+
+    Advice
+      Another review may be worthwhile.
+
+      One more auditor like these should find about 1.4 new defects on the pages
+      with a full estimate, or 3.8 at the top of their ranges. A review counts as
+      worthwhile if it finds at least 3.
 
     """
 }
@@ -340,6 +385,13 @@ test "groups that would each stop, but together leave over a fifth" {
       Category  Found  Remaining
       keys         22          6
 
+    Advice
+      Another review may be worthwhile.
+
+      One more auditor like these should find about 1.6 new defects on the pages
+      with a full estimate, or 2.2 at the top of their ranges. A review counts as
+      worthwhile if it finds at least 6.
+
     """
 }
 
@@ -381,4 +433,36 @@ test "a category is only a guess if no group has an overlap in it" {
     + found_by("Cy", 2, "/c", "")
   expect prose(["Ann /", "Bob / /b", "Cy /b /c"], findings)
     .contains("Remaining (no category) 2 0 (a guess: no overlap) forms 2 0 Video 2 0 Shares are")
+}
+
+test "one page without a full estimate prevents advice to stop, and makes the total a minimum" {
+  settled = found_by("Ann Bob", 7, "/")
+  checked: List<Str> = ["Ann /", "Bob /", "Cy /"]
+  expect prose(checked, settled, 99).contains("is not worthwhile")
+
+  // Its auditor was alone, nobody checked it, it seems clean, or an outsider found what was missed.
+  (others, findings) = each(
+    (["Bob /", "Cy / /b"], List<Text>()),
+    (["Bob /", "Cy /"], found_by("Cy", 1, "/b")),
+    (["Bob / /b", "Cy / /b"], List<Text>()),
+    (["Bob / /b", "Cy / /b"], found_by("Bob Cy", 7, "/b") + found_by("Ann", 1, "/b")),
+  )
+
+  report = prose(checked[..1] + others, settled + findings, 99)
+  expect report.contains("Likely remaining 0 or more") and report.contains("only a minimum.")
+  expect report.contains("Another review may be worthwhile. One more auditor")
+}
+
+test "one group's thin overlap prevents advice to stop" {
+  findings = found_by("Ann Bob", 7, "/") + found_by("Bob Cy", 6, "/b")
+  checked = ["Ann /", "Bob / /b", "Cy /b"]
+  expect prose(checked, findings, 99).contains("may be worthwhile")
+  expect prose(checked, findings + found_by("Cy Bob", 1, "/b"), each(99, Int.max_value()))
+    .contains("is not worthwhile")
+}
+
+test "no yield is given if every estimate is only a minimum" {
+  findings = found_by("Ann Bob", 1, "/") + found_by("Cy", 1, "/")
+  report = prose(["Ann /", "Bob /", "Cy /b"], findings)
+  expect report.contains("Estimated total 2 ") and not report.contains("One more auditor")
 }
