@@ -40,7 +40,7 @@ pub fn verdict(estimate: Estimate, range: Interval, overlap: Overlap, worth: Thr
 
 // The new defects that one more auditor of average skill should find. It's rounded down, so that
 // the figure shown never reaches a threshold that the exact one misses.
-pub type Yield { tenths: Size }
+pub type Yield { pub readonly tenths: Size }
 
 // This is Chao, Colwell, Lin and Gotelli's (2009) extrapolation, for one more sample.
 pub fn Yield.new(overlap: Overlap, remaining: Size) -> Yield {

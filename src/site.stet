@@ -4,6 +4,7 @@ import ./audit { Audit }
 import ./comparison { Comparison }
 import ./duplicates
 import ./groups { Grouping }
+import ./reviews { Review }
 import ./site_advice { Forecast, SiteVerdict }
 import ./site_estimate { SiteEstimate }
 
@@ -13,6 +14,7 @@ pub type Site {
   pub readonly estimate: SiteEstimate?,
   pub readonly forecast: Forecast?,
   pub readonly verdict: SiteVerdict,
+  pub readonly next: List<Review>,
 }
 
 pub fn Site.new(submitted: Audit, compared: Set<Text>, worth: Threshold) -> Site {
@@ -25,7 +27,13 @@ pub fn Site.new(submitted: Audit, compared: Set<Text>, worth: Threshold) -> Site
   estimate = site_estimate.add_up(comparisons)
   forecast = site_advice.forecast(comparisons)
   verdict = site_advice.verdict(comparisons, estimate, forecast, worth)
-  Site { counted, comparisons, estimate, forecast, verdict }
+  next: List<Review> = if verdict is :not_worthwhile {
+    []
+  } else {
+    reviews.plan(comparisons, merged, compared)
+  }
+
+  Site { counted, comparisons, estimate, forecast, verdict, next }
 }
 
 pub fn Site.found(self) -> Int { @comparisons.sum(comparison => comparison.found) }

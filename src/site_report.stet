@@ -4,6 +4,7 @@ import ./audit { Audit }
 import ./comparison { CategoryShare, Comparison }
 import ./layout { grid, paragraph, section, stack }
 import ./report
+import ./reviews { Review }
 import ./site { Site }
 import ./site_estimate { SiteEstimate }
 
@@ -17,6 +18,7 @@ pub fn write(submitted: Audit, compared: Set<Text>, worth: Threshold) -> Text {
     section("Estimate for the whole site", estimate_blocks(site.estimate)),
     if site.estimate is some(estimate) { category_section(estimate.categories) } else { "" },
     advice_section(site, worth),
+    section("Where to look next", site.next.map(review => review_paragraph(review))),
   ])
 }
 
@@ -98,4 +100,10 @@ fn advice_section(site: Site, worth: Threshold) -> Text {
   )
 
   section("Advice", [paragraph("Another review {conclusion}"), forecast else ""])
+}
+
+fn review_paragraph(review: Review) -> Text {
+  auditor = review.auditor else "someone new"
+  expected = review.expected.map(count => "about {count} new defects") else "yield unknown"
+  paragraph("Send {auditor} ({expected}) to: {review.group.pages.keys().join(", ")}")
 }

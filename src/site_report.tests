@@ -69,6 +69,13 @@ test "auditors who split the pages in pairs" {
       with a full estimate, or 7.8 at the top of their ranges. A review counts as
       worthwhile if it finds at least 1.
 
+    Where to look next
+      Send Cy (about 2.3 new defects) to: /, /news
+
+      Send Bob (about 1.1 new defects) to: /pay
+
+      Send Ann (about 0.6 new defects) to: /help
+
     """
 }
 
@@ -120,6 +127,17 @@ test "pages that one auditor checked, or that have no overlap" {
       One more auditor like these should find about 1.2 new defects on the pages
       with a full estimate, or 1.7 at the top of their ranges. A review counts as
       worthwhile if it finds at least 1.
+
+    Where to look next
+      Send Bob (yield unknown) to: /a, /b
+
+      Send Ann (yield unknown) to: /c
+
+      Send Ann (yield unknown) to: /d
+
+      Send Ann (yield unknown) to: /e
+
+      Send someone new (about 1.2 new defects) to: /
 
     """
 }
@@ -178,6 +196,11 @@ test "a defect that was reported in two groups" {
       with a full estimate, or 2.9 at the top of their ranges. A review counts as
       worthwhile if it finds at least 1.
 
+    Where to look next
+      Send Cy (about 1.0 new defects) to: /pay
+
+      Send someone new (about 0.9 new defects) to: /
+
     """
 }
 
@@ -201,6 +224,11 @@ test "no overlap in any group" {
 
     Advice
       Another review may be worthwhile.
+
+    Where to look next
+      Send Cy (yield unknown) to: /
+
+      Send Ann (yield unknown) to: /pay
 
     """
 }
@@ -259,6 +287,13 @@ test "auditors outside a group's comparison" {
       One more auditor like these should find about 1.1 new defects on the pages
       with a full estimate, or 2.6 at the top of their ranges. A review counts as
       worthwhile if it finds at least 1.
+
+    Where to look next
+      Send Cy (yield unknown) to: /blog
+
+      Send someone new (yield unknown) to: /
+
+      Send Cy (about 1.1 new defects) to: /pay
 
     """
 }
@@ -342,6 +377,11 @@ test "groups that would each stop, but together might pay for a review" {
       with a full estimate, or 3.8 at the top of their ranges. A review counts as
       worthwhile if it finds at least 3.
 
+    Where to look next
+      Send Cy (about 0.7 new defects) to: /
+
+      Send Ann (about 0.7 new defects) to: /pay
+
     """
 }
 
@@ -391,6 +431,11 @@ test "groups that would each stop, but together leave over a fifth" {
       One more auditor like these should find about 1.6 new defects on the pages
       with a full estimate, or 2.2 at the top of their ranges. A review counts as
       worthwhile if it finds at least 6.
+
+    Where to look next
+      Send Fay (about 0.8 new defects) to: /
+
+      Send Eli (about 0.8 new defects) to: /pay
 
     """
 }
@@ -465,4 +510,36 @@ test "no yield is given if every estimate is only a minimum" {
   findings = found_by("Ann Bob", 1, "/") + found_by("Cy", 1, "/")
   report = prose(["Ann /", "Bob /", "Cy /b"], findings)
   expect report.contains("Estimated total 2 ") and not report.contains("One more auditor")
+}
+
+test "yields per page are compared exactly, and a yield of 0.0 is left out" {
+  findings = found_by("Ann Bob", 1, "/a")
+    + found_by("Ann", 2, "/a")
+    + found_by("Bob", 3, "/a")
+    + found_by("Ann Cy", 1, "/c")
+    + found_by("Ann", 2, "/c")
+    + found_by("Cy", 1, "/c")
+    + found_by("Bob Cy", 1, "/d")
+    + found_by("Bob Dee", 1, "/e")
+    + found_by("Bob", 2, "/e")
+    + found_by("Dee", 3, "/e")
+
+  // 1.3 over 2 pages beats 0.6 over 1, and 1.3 over 3 doesn't.
+  expect prose(["Ann /c /a /b /f", "Cy /c /d", "Bob /a /b /f /d /e /g", "Dee /e /g"], findings)
+    .ends_with(
+      "Where to look next Send Cy (about 1.3 new defects) to: /e, /g "
+        + "Send Dee (about 0.6 new defects) to: /c Send Dee (about 1.3 new defects) to: /a, /b, /f"
+    )
+}
+
+test "there's nowhere to look next if every yield is 0.0" {
+  report = prose(["Ann /", "Bob /"], found_by("Ann Bob", 1, "/"))
+  expect report.contains("may be worthwhile") and not report.contains("Where to look next")
+}
+
+test "a long list of pages is wrapped, and names are safe for a terminal" {
+  pages = List.filled_by(30, number => "/page\u{1b}{number}").join(" ")
+  report = write(audit_of(["A\u{1b}nn {pages}", "Bob /"], []), names("A\u{1b}nn Bob"), 1)
+  expect report.lines().all(line => line.char_count() <= 78)
+  expect report.count("/page") == 30 and not report.contains("\u{1b}")
 }
