@@ -17,6 +17,25 @@ That prints [example/report.txt](example/report.txt), which includes:
 
       These figures run low if some defects are much harder to find than others.
 
+That only covers the pages that every auditor checked. If they split the pages, add `--site`:
+
+    tmp/undiscovered example/findings.csv --checked example/checked.csv \
+      --duplicates example/duplicates.csv --site
+
+That prints [example/site-report.txt](example/site-report.txt), which includes:
+
+    Groups of pages
+      Checked by     Pages  Found  Remaining
+      Ana, Ben, Chi      3     20          5  (about 1 to 20)
+      Ana, Ben           1      2          0  (about 0 to 10)
+
+    Estimate for the whole site
+      Distinct defects found  22
+      Likely remaining         5  (95% range: about 1 to 24)
+      Estimated total         27
+
+It ends by saying which pages to review next, and who to send.
+
 ## Input
 
 The files are UTF-8 CSV with a header row, separated by commas, semicolons, tabs or bars. Other
@@ -30,14 +49,15 @@ columns are ignored.
 
 - `--auditor Ana --auditor Ben` compares only those auditors, which helps if another checked few pages.
 - `--worth 3` says that a review has to find 3 new defects to be worthwhile. The default is 1.
+- `--site` reports on the whole site, and not just the pages that all of the compared auditors checked.
 
 The exit code is 0 for a report, even one with no total; 1 for bad data or fewer than two auditors;
 2 for a bad command line or an unreadable file; and 3 if the report couldn't be written.
 
 ## Method
 
-Only the *shared pages*, which all t compared auditors checked, are used. Say that f1 defects were
-found there by exactly one auditor, f2 by exactly two, and Zi by auditor i alone.
+Without `--site`, only the *shared pages*, which all t compared auditors checked, are used. Say that f1
+defects were found there by exactly one auditor, f2 by exactly two, and Zi by auditor i alone.
 
 - **The remainder** R is the sum of Zi × Zj over all pairs of auditors, divided by f2 + 1. That's
   Chao's estimator for auditors of unequal skill, and Chapman's when there are two. Chao's Mh and the
@@ -55,6 +75,20 @@ Undeclared duplicates make it run high.
 Auditors who each number their findings will seem to agree, so give each one's ids a prefix of their
 own, and declare the matches. The report warns if several auditors start from the same id, such as
 F-01, and each counts from 1 to at least 3 with no gap and no other ids. Other numberings go unnoticed.
+
+### The whole site
+
+With `--site`, pages that exactly the same compared auditors checked form a *group*, which is estimated
+as above, as a comparison of its own. A defect counts only in the first group where anyone reported it,
+and groups with more auditors come first. The site's remainder is the sum of the groups'.
+
+A group with under two auditors, or no overlap, has no estimate. One where outside auditors have used up
+the remainder has only a minimum. While there's a group of either kind, the site's total is called a
+minimum, and you aren't told to stop. [NOTES.md](NOTES.md) has the rules for the range and the advice.
+
+Many small groups make the figures run low, since each has little overlap to go on. A defect that's seen
+in several groups, such as one in a shared footer, can make them run high: its reports in later groups
+don't count, and while nobody has found it, each of those groups may count it as remaining.
 
 ## What's proved, and what's tested
 

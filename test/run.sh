@@ -5,11 +5,14 @@ set -eu
 example=$(dirname "$0")/../example
 run_example() {
   "$PROGRAM" "$example/findings.csv" --checked "$example/checked.csv" \
-    --duplicates "$example/duplicates.csv"
+    --duplicates "$example/duplicates.csv" "$@"
 }
 
 run_example > report.txt
 diff "$example/report.txt" report.txt
+
+run_example --site > site-report.txt
+diff "$example/site-report.txt" site-report.txt
 
 # A report that can't be written is an error.
 code=0
