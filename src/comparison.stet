@@ -24,6 +24,14 @@ pub data CategoryShare {
 
 // The findings are those that count in this group, after duplicates are merged.
 pub fn Comparison.new(group: Group, findings: [Finding], worth: Threshold) -> Comparison {
+  claim identical(result.group, group)
+
+  // A group is only told to stop on a full estimate, and never while much of it remains.
+  claim if result.estimate is some(own) and own.figures.verdict is :not_worthwhile {
+    result.has_full_estimate()
+      and (own.remaining() < worth or 5 * own.remaining() <= own.figures.estimate.total())
+  }
+
   audit = audit_of(group, findings)
   estimate = estimate_of(audit, group.auditors, worth)
   shares = match estimate {
@@ -63,6 +71,10 @@ pub fn Comparison.remaining(self) -> Size {
 }
 
 pub fn Comparison.has_full_estimate(self) -> Bool {
+  claim result
+    == (@estimate is some(own)
+      and (own.figures.estimate.found_by_others == 0 or own.figures.estimate.remaining > 0))
+
   @estimate is some(estimate) and estimate.is_full()
 }
 

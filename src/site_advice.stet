@@ -26,6 +26,18 @@ pub fn verdict(
   yields: Forecast?,
   worth: Threshold,
 ) -> SiteVerdict {
+  claim (result is :worthwhile)
+    == (estimate is not none and yields is some(sums) and sums.likely.tenths >= 10 * worth)
+  claim (result is :not_worthwhile)
+    == (estimate is some(site)
+      and yields is some(sums)
+      and sums.likely.tenths < 10 * worth
+      and sums.at_top.tenths < 10 * worth
+      and (site.remaining < worth or 4 * site.remaining <= site.found)
+      and every comparison in comparisons {
+        comparison.estimate is some(own) and own.figures.verdict is :not_worthwhile
+      })
+
   (some(site), some(expected)) = (estimate, yields) else return :unclear
   if expected.likely.whole() >= worth { return :worthwhile }
   if not comparisons.all(comparison => comparison.says_stop()) { return :unclear }

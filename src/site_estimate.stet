@@ -12,6 +12,15 @@ pub data SiteEstimate {
 }
 
 pub fn add_up(comparisons: [Comparison]) -> SiteEstimate? {
+  claim (result is not none) == any comparison in comparisons { comparison.estimate is not none }
+  claim if result is some(site) {
+    site.found == comparisons.sum(comparison => comparison.found)
+      and site.remaining
+        == comparisons.sum(comparison => comparison.estimate?.figures.estimate.remaining else 0)
+      and (site.range is not none)
+        == every comparison in comparisons { comparison.has_full_estimate() }
+  }
+
   estimates = comparisons.filter_map(comparison => comparison.estimate)
   if estimates.is_empty() { return none }
 
