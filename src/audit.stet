@@ -20,10 +20,17 @@ pub fn Audit.has_checked(self, auditor: Str, page: Str) -> Bool {
 
 // Every page that was checked, or that has a finding.
 pub fn Audit.pages(self) -> Set<Text> {
+  claim every page: Text { result.has(page) == is_page(self, page) }
+
   var pages = Set<Text>()
   for _, checked in @checked { pages.add_all(checked) }
   for finding in @findings { pages.add(finding.page) }
   pages
+}
+
+pub spec fn is_page(audit: Audit, page: Text) -> Bool {
+  (any _, checked in audit.checked { checked.has(page) })
+    or any finding in audit.findings { finding.page == page }
 }
 
 pub fn Audit.defects(self) -> Set<Text> {
