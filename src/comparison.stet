@@ -5,10 +5,11 @@ import ./audit { Audit, Finding }
 import ./categories { Category }
 import ./groups { Group }
 import ./overlap { Overlap }
+import ./sample { is_shared }
 
 pub data Comparison {
   group: Group,
-  found: Size,  // Distinct defects that count in this group.
+  defects: Set<Text>,  // Those that count in this group.
   estimate: GroupEstimate?,
   categories: List<CategoryShare>,
 }
@@ -25,6 +26,14 @@ pub data CategoryShare {
 // The findings are those that count in this group, after duplicates are merged.
 pub fn Comparison.new(group: Group, findings: [Finding], worth: Threshold) -> Comparison {
   claim identical(result.group, group)
+  claim every id: Text {
+    result.defects.has(id) == any finding in findings { finding.defect == id }
+  }
+
+  // Only the group's own auditors are compared, and an estimate needs an overlap between two of
+  // them.
+  claim if result.estimate is some(own) { own.overlap.alone.size == group.auditors.size }
+  claim (result.estimate is not none) == has_overlap(group, findings)
 
   // A group is only told to stop on a full estimate, and never while much of it remains.
   claim if result.estimate is some(own) and own.figures.verdict is :not_worthwhile {
@@ -43,11 +52,31 @@ pub fn Comparison.new(group: Group, findings: [Finding], worth: Threshold) -> Co
     }
   }
 
-  Comparison { group, found: audit.defects().size, estimate, categories: shares }
+  Comparison { group, defects: audit.defects(), estimate, categories: shares }
+}
+
+pub spec fn has_overlap(group: Group, findings: [Finding]) -> Bool {
+  any first in findings {
+    any second in findings {
+      first.defect == second.defect
+        and first.auditor != second.auditor
+        and group.auditors.has(first.auditor)
+        and group.pages.has(first.page)
+        and group.auditors.has(second.auditor)
+        and group.pages.has(second.page)
+    }
+  }
 }
 
 // An audit of just this group, so that the work on it doesn't grow with the rest of the site.
 fn audit_of(group: Group, findings: [Finding]) -> Audit {
+  claim result.findings == findings and result.duplicates.is_empty()
+  claim every page: Text {
+    if not group.auditors.is_empty() {
+      is_shared(result, group.auditors, page) == group.pages.has(page)
+    }
+  }
+
   Audit { checked: Map.of(group.auditors.keys(), auditor => (auditor, group.pages)), findings }
 }
 

@@ -1,12 +1,16 @@
 // Works out the figures for the whole site, starting with the audit as it was handed in.
 import ./advice { Threshold }
-import ./audit { Audit }
+import ./analysis
+import ./audit { Audit, Finding, is_page }
+import ./census
 import ./comparison { Comparison }
 import ./duplicates
-import ./groups { Grouping }
+import ./groups { Group, Grouping, are_groups, counts, is_largest_first, is_reported_in }
 import ./reviews { Review }
 import ./site_advice { Forecast, SiteVerdict }
 import ./site_estimate { SiteEstimate }
+
+part proofs/site
 
 pub type Site {
   pub readonly counted: Audit,  // The merged audit, with each defect's reports in its own group.
@@ -18,6 +22,30 @@ pub type Site {
 }
 
 pub fn Site.new(submitted: Audit, compared: Set<Text>, worth: Threshold) -> Site {
+  spec groups = result.comparisons.map(comparison => comparison.group)
+  claim are_groups(groups, submitted, compared), is_largest_first(groups)
+
+  // Each defect counts in the first group where anyone reported it, and in no other.
+  claim are_placed(result.comparisons, duplicates.merge(submitted).findings)
+
+  // So the groups add up to the distinct defects handed in, and no total is below that.
+  claim result.comparisons.sum(comparison => comparison.defects.size)
+    == census.defects(submitted).size
+  claim if result.estimate is some(site) {
+    site.found == census.defects(submitted).size
+      and site.total() == site.found + site.remaining
+      and site.total() >= census.defects(submitted).size
+  }
+
+  // An auditor can only be counted as missing a defect that was reported on a page they checked.
+  claim every comparison in result.comparisons {
+    (comparison.estimate?.overlap.alone.size else comparison.group.auditors.size)
+        == comparison.group.auditors.size
+      and every page in comparison.group.pages {
+        every auditor in comparison.group.auditors { submitted.has_checked(auditor, page) }
+      }
+  }
+
   // A total is offered exactly when some group has an estimate, and it adds up their remainders.
   claim (result.estimate is not none)
     == any comparison in result.comparisons { comparison.estimate is not none }
@@ -43,11 +71,13 @@ pub fn Site.new(submitted: Audit, compared: Set<Text>, worth: Threshold) -> Site
   }
 
   merged = duplicates.merge(submitted)
-  grouping = Grouping(merged, compared)
+  grouping = Grouping(submitted, compared)
   counted = Audit { ..merged, findings: grouping.counted(merged.findings) }
-  findings = grouping.split(counted.findings)
-  comparisons =
-    List.filled_by(findings.size, at => Comparison(grouping.groups[at], findings[at], worth))
+  comparisons = compare_each(grouping, counted.findings, worth)
+  proof auditors_checked_their_pages(grouping.groups, submitted, compared)
+  proof groups_hold_every_finding(grouping.groups, submitted, merged, compared)
+  proof defects_are_placed(comparisons, grouping.groups, merged.findings, counted.findings)
+  proof placed_defects_add_up(comparisons, submitted, merged)
   estimate = site_estimate.add_up(comparisons)
   forecast = site_advice.forecast(comparisons)
   verdict = site_advice.verdict(comparisons, estimate, forecast, worth)
@@ -60,4 +90,23 @@ pub fn Site.new(submitted: Audit, compared: Set<Text>, worth: Threshold) -> Site
   Site { counted, comparisons, estimate, forecast, verdict, next }
 }
 
-pub fn Site.found(self) -> Int { @comparisons.sum(comparison => comparison.found) }
+fn compare_each(grouping: Grouping, counted: [Finding], worth: Threshold) -> List<Comparison> {
+  claim are_comparisons(result, grouping.groups, counted)
+  claim every comparison in result { is_sound(comparison, worth) }
+
+  findings = grouping.split(counted)
+  List.filled_by(findings.size, at => Comparison(grouping.groups[at], findings[at], worth))
+}
+
+spec fn are_placed(comparisons: [Comparison], findings: [Finding]) -> Bool {
+  every at, comparison in comparisons {
+    every id: Text {
+      comparison.defects.has(id)
+        == (is_reported_in(comparison.group, findings, id) and every earlier in 0..at {
+          not is_reported_in(comparisons[earlier].group, findings, id)
+        })
+    }
+  }
+}
+
+pub fn Site.found(self) -> Int { @comparisons.sum(comparison => comparison.defects.size) }

@@ -14,7 +14,7 @@ pub data SiteEstimate {
 pub fn add_up(comparisons: [Comparison]) -> SiteEstimate? {
   claim (result is not none) == any comparison in comparisons { comparison.estimate is not none }
   claim if result is some(site) {
-    site.found == comparisons.sum(comparison => comparison.found)
+    site.found == comparisons.sum(comparison => comparison.defects.size)
       and site.remaining
         == comparisons.sum(comparison => comparison.estimate?.figures.estimate.remaining else 0)
       and (site.range is not none)
@@ -29,7 +29,7 @@ pub fn add_up(comparisons: [Comparison]) -> SiteEstimate? {
   above = combined(estimates.map(estimate => estimate.figures.range.high - estimate.remaining()))
   is_full = comparisons.all(comparison => comparison.has_full_estimate())
   SiteEstimate {
-    found: comparisons.sum(comparison => comparison.found),
+    found: comparisons.sum(comparison => comparison.defects.size),
     remaining,
     range: if is_full {
       Interval { low: remaining - below, high: remaining + above }

@@ -47,7 +47,7 @@ fn group_section(comparisons: [Comparison]) -> Text {
     }
 
     (remaining, remark) = remainder_cells(comparison)
-    rows.push([names, "{group.pages.size}", "{comparison.found}", remaining, remark])
+    rows.push([names, "{group.pages.size}", "{comparison.defects.size}", remaining, remark])
   }
 
   section("Groups of pages", [grid(rows, 3)])

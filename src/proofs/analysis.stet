@@ -2,7 +2,7 @@
 part of analysis
 
 // What `duplicates.merge` claims of its result.
-spec fn is_merged(submitted: Audit, merged: Audit) -> Bool {
+pub spec fn is_merged(submitted: Audit, merged: Audit) -> Bool {
   identical(merged.checked, submitted.checked)
     and merged.findings.size == submitted.findings.size
     and every at, finding in submitted.findings {
@@ -43,9 +43,20 @@ proof fn found_on_site_is_right(submitted: Audit, merged: Audit, ids: Set<Text>)
 
   claim ids.size == census.defects(submitted).size
 
-  merged_ids_are_defects(submitted, merged, ids.keys())
+  merged_ids_are_counted(submitted, merged, ids.keys())
+}
+
+pub proof fn merged_ids_are_counted(submitted: Audit, merged: Audit, ids: [Text]) {
+  require is_merged(submitted, merged), ids.all_distinct(id => id)
+  require every id: Text {
+    ids.has(id) == any finding in merged.findings { finding.defect == id }
+  }
+
+  claim ids.size == census.defects(submitted).size
+
+  merged_ids_are_defects(submitted, merged, ids)
   prove every finding in merged.findings { ids.has(finding.defect) }
-  census.count_of_defects(submitted, _ => true, ids.keys(), _ => true)
+  census.count_of_defects(submitted, _ => true, ids, _ => true)
 }
 
 proof fn found_is_right(submitted: Audit, merged: Audit, compared: Set<Text>, ids: Set<Text>) {
