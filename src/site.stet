@@ -3,10 +3,13 @@ import ./advice { Threshold }
 import ./analysis
 import ./audit { Audit, Finding, is_page }
 import ./census
-import ./comparison { Comparison }
+import ./comparison { Comparison, has_overlap }
 import ./duplicates
-import ./groups { Group, Grouping, are_groups, counts, is_largest_first, is_reported_in }
+import ./groups {
+  Group, Grouping, are_groups, checked_by, counts, is_largest_first, is_reported_in,
+}
 import ./reviews { Review }
+import ./sample { is_shared }
 import ./site_advice { Forecast, SiteVerdict }
 import ./site_estimate { SiteEstimate }
 
@@ -46,6 +49,29 @@ pub fn Site.new(submitted: Audit, compared: Set<Text>, worth: Threshold) -> Site
       }
   }
 
+  // The group of all the compared auditors has just the shared pages, and every report on them.
+  claim every comparison in result.comparisons {
+    if comparison.group.auditors.keys() == compared.keys() {
+      keeps_shared_pages(
+        comparison.group,
+        submitted,
+        compared,
+        duplicates.merge(submitted).findings,
+        result.counted.findings,
+      )
+    }
+  }
+
+  // A group has an estimate exactly when two of its auditors reported a defect that counts there.
+  claim every finding: Finding {
+    result.counted.findings.has(finding)
+      == counts(groups, duplicates.merge(submitted).findings, finding)
+  }
+
+  claim every comparison in result.comparisons {
+    (comparison.estimate is not none) == has_overlap(comparison.group, result.counted.findings)
+  }
+
   // A total is offered exactly when some group has an estimate, and it adds up their remainders.
   claim (result.estimate is not none)
     == any comparison in result.comparisons { comparison.estimate is not none }
@@ -76,6 +102,9 @@ pub fn Site.new(submitted: Audit, compared: Set<Text>, worth: Threshold) -> Site
   comparisons = compare_each(grouping, counted.findings, worth)
   proof auditors_checked_their_pages(grouping.groups, submitted, compared)
   proof groups_hold_every_finding(grouping.groups, submitted, merged, compared)
+  proof shared_group_loses_nothing(
+    grouping.groups, submitted, compared, merged.findings, counted.findings,
+  )
   proof defects_are_placed(comparisons, grouping.groups, merged.findings, counted.findings)
   proof placed_defects_add_up(comparisons, submitted, merged)
   estimate = site_estimate.add_up(comparisons)
@@ -93,9 +122,27 @@ pub fn Site.new(submitted: Audit, compared: Set<Text>, worth: Threshold) -> Site
 fn compare_each(grouping: Grouping, counted: [Finding], worth: Threshold) -> List<Comparison> {
   claim are_comparisons(result, grouping.groups, counted)
   claim every comparison in result { is_sound(comparison, worth) }
+  claim every comparison in result {
+    (comparison.estimate is not none) == has_overlap(comparison.group, counted)
+  }
 
   findings = grouping.split(counted)
   List.filled_by(findings.size, at => Comparison(grouping.groups[at], findings[at], worth))
+}
+
+spec fn keeps_shared_pages(
+  group: Group,
+  audit: Audit,
+  compared: Set<Text>,
+  findings: [Finding],
+  counted: [Finding],
+) -> Bool {
+  (every page: Text {
+    group.pages.has(page) == (is_page(audit, page) and is_shared(audit, compared, page))
+  })
+    and every finding in findings {
+      if group.pages.has(finding.page) { counted.has(finding) }
+    }
 }
 
 spec fn are_placed(comparisons: [Comparison], findings: [Finding]) -> Bool {

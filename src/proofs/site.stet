@@ -44,6 +44,47 @@ proof fn groups_hold_every_finding(
   prove every finding in merged.findings { is_page(submitted, finding.page) }
 }
 
+proof fn shared_group_loses_nothing(
+  groups: [Group],
+  audit: Audit,
+  compared: Set<Text>,
+  findings: [Finding],
+  counted: [Finding],
+) {
+  require are_groups(groups, audit, compared), is_largest_first(groups), are_apart(groups)
+  require every finding: Finding { counted.has(finding) == counts(groups, findings, finding) }
+
+  claim every at, group in groups {
+    if group.auditors.keys() == compared.keys() {
+      keeps_shared_pages(group, audit, compared, findings, counted)
+    }
+  } by {
+    shared_group_is_first(groups, audit, compared, at)
+    prove every page: Text {
+      is_shared(audit, compared, page)
+        == (checked_by(audit, compared.keys(), page) == compared.keys())
+    } by {
+      shared_means_checked_by_all(audit, compared, page)
+    }
+  }
+}
+
+proof fn shared_means_checked_by_all(audit: Audit, compared: Set<Text>, page: Text) {
+  spec checkers = checked_by(audit, compared.keys(), page)
+  claim is_shared(audit, compared, page) == (checkers == compared.keys())
+  claim is_shared(audit, compared, page) == (checkers.size >= compared.size)
+}
+
+proof fn shared_group_is_first(groups: [Group], audit: Audit, compared: Set<Text>, at: Int) {
+  require are_groups(groups, audit, compared), is_largest_first(groups), 0 <= at < groups.size
+
+  claim if groups[at].auditors.keys() == compared.keys() { at == 0 }
+
+  page = groups[0].pages.keys()[0]
+  prove groups[0].auditors.keys() == checked_by(audit, compared.keys(), page)
+  shared_means_checked_by_all(audit, compared, page)
+}
+
 spec fn are_apart(groups: [Group]) -> Bool {
   every i in 0..groups.size {
     every j in 0..i {
