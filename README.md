@@ -92,9 +92,10 @@ don't count, and while nobody has found it, each of those groups may count it as
 
 ## What's proved, and what's tested
 
-The proofs start with the audit as it was read from the files, and the choice of auditors. They end
-with the figures that the report is made from, in [src/analysis.stet](src/analysis.stet).
-[src/census.stet](src/census.stet) says what each count means. For every run that doesn't panic:
+This first part is about the report without `--site`. The proofs start with the audit as it was read
+from the files, and the choice of auditors. They end with the figures that the report is made from, in
+[src/analysis.stet](src/analysis.stet). [src/census.stet](src/census.stet) says what each count means.
+For every run that doesn't panic:
 
 - Two findings are merged exactly when they have the same id, or a chain of declared duplicates joins
   their ids. Merging changes nothing else in a finding.
@@ -132,3 +133,29 @@ Only tested:
 
 The printed overlap, totals, estimators and categories are compared with a separate slow model on 800
 random audits. Overflow, indexes and that at least two auditors are compared are checked at run time.
+
+### With `--site`
+
+These proofs end with the figures in [src/site.stet](src/site.stet). For every run that doesn't panic:
+
+- Each page is in the one group of just those compared auditors who checked it, and groups with more
+  auditors come first. A group's estimate compares only its own auditors, who all checked all its pages.
+- Each defect counts in the first group where anyone reported it, and in no other. The groups' defects add
+  up to the distinct defects found. The total is those plus the groups' remainders, so it's never below them.
+- The group of all the compared auditors has just the shared pages, and every report on them counts.
+- A group has an estimate exactly when two of its auditors reported, on its pages, the same defect that
+  counts there. A total is offered exactly when some group has one.
+- The total has a range exactly when every group has a full estimate.
+- The verdict is never "not worthwhile" while any group lacks a full estimate, or while the remainder of
+  the site or of any group is at least `--worth` and over a fifth of its total. Given the summed yields and
+  the groups' own verdicts, it follows the rule in NOTES.md exactly.
+
+Only tested:
+- That the shared pages' group has the same figures as the report without `--site`.
+- The order of groups with as many auditors, the ends of the site's range, the summed yields, the
+  categories, and where to look next.
+- Printing, including the warnings, the caution on thin overlap and calling a total without a range a
+  minimum.
+
+The printed report, apart from its warnings, is compared with a slow model on 600 random audits. That model
+takes each group's own figures from the code that's used without `--site`.
