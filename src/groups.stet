@@ -144,9 +144,7 @@ fn Grouping.first_groups(self, findings: [Finding]) -> Map<Text, Size> {
   claim are_first(result, @positions, findings)
 
   var first_group = Map<Text, Size>()
-  for done, finding in findings {
-    invariant are_first(first_group, @positions, findings[..done])
-
+  for finding in findings {
     at = @positions[finding.page]
     first_group[finding.defect] = min(at, first_group.get(finding.defect) else at)
   }

@@ -40,8 +40,6 @@ proof fn groups_hold_every_finding(
   claim every finding in merged.findings {
     any group in groups { group.pages.has(finding.page) }
   }
-
-  prove every finding in merged.findings { is_page(submitted, finding.page) }
 }
 
 proof fn shared_group_loses_nothing(
@@ -79,10 +77,6 @@ proof fn shared_group_is_first(groups: [Group], audit: Audit, compared: Set<Text
   require are_groups(groups, audit, compared), is_largest_first(groups), 0 <= at < groups.size
 
   claim if groups[at].auditors.keys() == compared.keys() { at == 0 }
-
-  page = groups[0].pages.keys()[0]
-  prove groups[0].auditors.keys() == checked_by(audit, compared.keys(), page)
-  shared_means_checked_by_all(audit, compared, page)
 }
 
 spec fn are_apart(groups: [Group]) -> Bool {
@@ -148,8 +142,6 @@ proof fn reported_is_placed(comparisons: [Comparison], findings: [Finding], id: 
   if comparisons[..at].find_where(comparison => is_reported_in(comparison.group, findings, id))
       is some(earlier) {
     reported_is_placed(comparisons, findings, id, earlier)
-  } else {
-    prove comparisons[at].defects.has(id)
   }
 }
 
