@@ -1,11 +1,12 @@
 # Notes
 
 ## Open questions
-- **With `--site`, may a report in an earlier group take a defect out of a later one?** A defect belongs
-  to the first group in which anyone reported it. So if Ann and Bob both report it on their pages, and
-  Ann also reports it in an earlier group, it becomes her lone find there and their overlap is lost.
-  That moves the figures, so it isn't taken as a mere repeat under rule 5. It's what the ticket asks, and
-  what keeps the shared pages' figures the same with and without `--site`.
+- **Which total should `--brief` give when defects were found only on pages left out?** The full report
+  has two: in example/, 25 for the shared pages, and 27 with those defects. The line counts the defects on
+  all pages, so the first could be below them, against rule 1. It gives the second, so its figures add up.
+  Unlike the report, it doesn't say that what remains on those pages isn't estimated.
+- **May `--brief` have two cautions that its ticket doesn't list?** Without them it would break rules 6,
+  10 and 11, so it says when a total is only a minimum, and when advice to stop leaves pages out.
 
 ## Rules that must always hold
 1. The estimated total is never below the number of distinct defects found.
@@ -25,6 +26,8 @@
 9. The shared pages' group has the same figures as the report without `--site`.
 10. With `--site`, while any page lacks a full estimate, a client is never told to stop, and any total is
     called a minimum.
+11. The line that `--brief` prints never disagrees with the full report for the same files and options.
+    The rules above hold for it too.
 
 ## Other rules
 - Auditors, defect ids, categories and column names ignore case and invisible characters, and the
@@ -71,11 +74,13 @@
 - Groups with more auditors come first. Ties go by their first auditor in the order of "Auditors
   compared", then their second, and so on. Pages are in the checked file's order, taken an auditor at a
   time, and then in the order of the findings.
+- A report in an earlier group moves its defect there, even if a later group loses an overlap. So it
+  isn't a mere repeat under rule 5.
 - Only a defect's reports in its own group count, also for its category and any dispute. Disputes are
   listed in the order of those reports, and not by group. The other warnings cover all reports.
-- A group with under two auditors, or no overlap, has no estimate. One where nothing was found is shown
-  as having no overlap. An estimate is full unless it's only a minimum, but either kind counts in
-  "Pages with an estimate".
+- A group with under two auditors, or no overlap, has no estimate. Nor has one where nothing was found,
+  which is shown as having no overlap. An estimate is full unless it's only a minimum, but either kind
+  counts in "Pages with an estimate".
 - If no group has an estimate, there's no total and no table of categories.
 - Each end of the site's range lies as far from the remainder as the square root, rounded up, of the
   summed squares of the groups' distances to that end.
@@ -93,3 +98,13 @@
   "Where to look next" is left out.
 - Each is given to the compared auditor outside it who has the fewest pages, counting those checked and
   those given in earlier lines. A tie goes to the first compared. If all are in it, it's "someone new".
+
+### With `--brief`
+- The line has these sentences, in this order, and no others:
+  1. The distinct defects that anyone reported, on any page.
+  2. The remainder and the total, which is those defects plus the remainder, or "No total is offered."
+  3. "The total is only a minimum.", if the full report calls it one, with or without `--site`.
+  4. The caution on thin overlap, if the full report has it.
+  5. The verdict, in one of the three sentences that `--site` uses, with no reason for a "may be".
+  6. The full report's two sentences on the pages left out, if it has them after advice to stop.
+  7. "Check the input: see the full report.", if that has any warning.
