@@ -101,6 +101,8 @@ pub fn Analysis.new(submitted: Audit, compared: Set<Text>, worth: Threshold) -> 
   Analysis { merged, sample, overlap, outcome }
 }
 
+pub fn Analysis.pages_left_out(self) -> Int { @merged.pages().size - @sample.pages.size }
+
 // Whether the counts that the estimators work from are those of the findings on the shared pages.
 pub spec fn is_tally(overlap: Overlap, audit: Audit, compared: Set<Text>) -> Bool {
   overlap.found == census.found_by_compared(audit, compared)

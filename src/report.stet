@@ -16,17 +16,16 @@ pub fn write(submitted: Audit, compared: Set<Text>, worth: Threshold) -> Text {
   Analysis { merged, sample, overlap, outcome } = analyzed
   evidence: List<Text> = [
     scope_section(merged, sample),
-    warning_section(submitted, merged, sample.pages),
+    warning_section(warnings.on_shared_pages(submitted, analyzed)),
     overlap_section(sample, overlap),
   ]
 
-  pages_left_out = merged.pages().size - sample.pages.size
   conclusions: List<Text> = match outcome {
     :no_estimate(reason) => no_estimate_sections(reason, compared.size)
     :estimated(figures) => [
       estimate_section(figures.estimate, figures.range, overlap),
       category_section(figures.categories, figures.shares),
-      advice_section(figures, overlap, worth, pages_left_out),
+      advice_section(figures, overlap, worth, analyzed.pages_left_out()),
     ]
   }
 
@@ -50,12 +49,7 @@ fn scope_section(audit: Audit, sample: Sample) -> Text {
   section("Scope", [grid(summary, 0), if left_out.size > 1 { grid(left_out, 0) } else { "" }])
 }
 
-// Only the merged findings on these pages can dispute a category.
-pub fn warning_section(submitted: Audit, merged: Audit, pages: Set<Text>) -> Text {
-  messages = warnings.unlisted_pages(submitted)
-    + warnings.reused_ids(submitted)
-    + warnings.disputed_categories(merged, pages)
-    + warnings.shared_numbering(submitted)
+pub fn warning_section(messages: [Text]) -> Text {
   section("Check the input", messages.map(message => paragraph(message)))
 }
 
@@ -138,9 +132,11 @@ pub fn totals(found: Size, remaining: Size, total: Int, range: Interval?) -> Tex
   ])
 }
 
+pub const thin_overlap = "The overlap is thin, so these figures are rough and probably too low."
+
 pub fn thin_overlap_note(is_thin: Bool) -> Text {
   if not is_thin { return "" }
-  paragraph("The overlap is thin, so these figures are rough and probably too low.")
+  paragraph(thin_overlap)
 }
 
 fn other_auditors_note(estimate: Estimate) -> Text {
@@ -216,13 +212,16 @@ fn advice_section(
     + "A review counts as worthwhile if it finds at least {worth}."
   section("Advice", [
     paragraph("Another review {conclusion}"),
-    if verdict is :not_worthwhile { limit_of_stop(pages_left_out) } else { "" },
+    if verdict is :not_worthwhile and pages_left_out > 0 {
+      paragraph(limit_of_stop(pages_left_out))
+    } else {
+      ""
+    },
     if estimate.is_overtaken() { "" } else { paragraph(forecast) },
   ])
 }
 
-fn limit_of_stop(pages_left_out: Int) -> Text {
-  if pages_left_out == 0 { return "" }
+pub fn limit_of_stop(pages_left_out: Int) -> Text {
   left_out = pages_left_out.with_noun("page")
-  paragraph("That's only for the shared pages. The {left_out} left out may still need one.")
+  "That's only for the shared pages. The {left_out} left out may still need one."
 }

@@ -6,14 +6,15 @@ import ./layout { grid, paragraph, section, stack }
 import ./report
 import ./reviews { Review }
 import ./site { Site }
+import ./site_advice { SiteVerdict }
 import ./site_estimate { SiteEstimate }
+import ./warnings
 
 pub fn write(submitted: Audit, compared: Set<Text>, worth: Threshold) -> Text {
   site = Site(submitted, compared, worth)
-  pages = submitted.pages()
   stack([
-    scope_section(site, compared, pages.size),
-    report.warning_section(submitted, site.counted, pages),
+    scope_section(site, compared, submitted.pages().size),
+    report.warning_section(warnings.on_site(submitted, site)),
     group_section(site.comparisons),
     section("Estimate for the whole site", estimate_blocks(site.estimate)),
     if site.estimate is some(estimate) { category_section(estimate.categories) } else { "" },
@@ -84,13 +85,13 @@ fn category_section(categories: [CategoryShare]) -> Text {
   section("Likely remainder by category", [grid(rows, 2), report.zero_share_note(shares)])
 }
 
-fn advice_section(site: Site, worth: Threshold) -> Text {
-  conclusion = match site.verdict {
-    :worthwhile => "is worthwhile."
-    :unclear => "may be worthwhile."
-    :not_worthwhile => "is not worthwhile, unless it uses a different method."
-  }
+pub table verdict_sentence(verdict: SiteVerdict) -> Str {
+  :worthwhile     => "Another review is worthwhile."
+  :unclear        => "Another review may be worthwhile."
+  :not_worthwhile => "Another review is not worthwhile, unless it uses a different method."
+}
 
+fn advice_section(site: Site, worth: Threshold) -> Text {
   forecast = site.forecast.map(
     yields => paragraph(
       "One more auditor like these should find about {yields.likely} new defects on the pages with a "
@@ -99,7 +100,7 @@ fn advice_section(site: Site, worth: Threshold) -> Text {
     )
   )
 
-  section("Advice", [paragraph("Another review {conclusion}"), forecast else ""])
+  section("Advice", [paragraph(verdict_sentence(site.verdict)), forecast else ""])
 }
 
 fn review_paragraph(review: Review) -> Text {

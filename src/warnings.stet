@@ -1,7 +1,26 @@
 // Points out input that's allowed, but is often a mistake that would skew the estimate.
+import ./analysis { Analysis }
 import ./audit { Audit }
 import ./categories
 import ./input { name_key }
+import ./site { Site }
+
+// The warnings for a report without --site.
+pub fn on_shared_pages(submitted: Audit, analyzed: Analysis) -> List<Text> {
+  all_warnings(submitted, analyzed.merged, analyzed.sample.pages)
+}
+
+pub fn on_site(submitted: Audit, site: Site) -> List<Text> {
+  all_warnings(submitted, site.counted, submitted.pages())
+}
+
+// Only the merged findings on these pages can dispute a category.
+fn all_warnings(submitted: Audit, merged: Audit, pages: Set<Text>) -> List<Text> {
+  unlisted_pages(submitted)
+    + reused_ids(submitted)
+    + disputed_categories(merged, pages)
+    + shared_numbering(submitted)
+}
 
 // A mistyped page, or one that's missing from the checked file, drops findings from the estimate.
 pub fn unlisted_pages(audit: Audit) -> List<Text> {
