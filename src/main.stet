@@ -4,6 +4,7 @@ import io
 import system
 import ./advice { Threshold }
 import ./audit { Audit }
+import ./brief
 import ./input
 import ./report
 import ./site_report
@@ -18,6 +19,7 @@ data Options {
   auditors: List<Text>,   // compare only the auditors named, in place of all of them
   worth: Threshold = 1,   // new defects that make another review worthwhile
   site: Bool,             // report on the whole site, and not just the pages that all checked
+  brief: Bool,            // print the answer in one line, in place of the report
 }
 
 Options is cli.Cli { findings as "FINDINGS", auditors as "--auditor NAME" }
@@ -63,10 +65,11 @@ fn compared_auditors(audit: Audit, names: [Text]) -> Set<Text> {
 fn run(options: Options) {
   audit = read_audit(options)
   compared = compared_auditors(audit, options.auditors)
-  text = if options.site {
-    site_report.write(audit, compared, options.worth)
-  } else {
-    report.write(audit, compared, options.worth)
+  text = match (options.brief, options.site) {
+    (false, false) => report.write(audit, compared, options.worth)
+    (false, true) => site_report.write(audit, compared, options.worth)
+    (true, false) => brief.of_shared_pages(audit, compared, options.worth).line()
+    (true, true) => brief.of_site(audit, compared, options.worth).line()
   }
 
   io.write_stdout(text) catch e {

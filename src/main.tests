@@ -295,11 +295,11 @@ test "pages aren't said to be clear when an outside auditor found defects there"
 }
 
 // Rows for this many defects in a category, each of them found by just these auditors.
-fn found_by(auditors: Str, count: Size, category: Str = "keys") -> Text {
+fn found_by(auditors: Str, count: Size, category: Str = "keys", page: Str = "/") -> Text {
   var rows = ""
   for number in 0..count {
     id = "{category} {number} by {auditors}"
-    for auditor in auditors.words() { rows.add("{auditor},/,{id},{category}\n") }
+    for auditor in auditors.words() { rows.add("{auditor},{page},{id},{category}\n") }
   }
 
   rows
@@ -448,5 +448,127 @@ test "--site reports on every group of pages, for the compared auditors" with sc
     expect not says(run_on(checked, findings), "Groups of pages")
     expect run_on(checked, findings, "--site --auditor Ann")
       == refusal(1, "a comparison needs at least two auditors")
+  })
+}
+
+const both_on_two_pages = "Ann,/\nAnn,/pay\nBob,/\nBob,/pay\n"
+const thin = "The overlap is thin, so these figures are rough and probably too low."
+const stop = "Another review is not worthwhile, unless it uses a different method."
+
+fn run_brief(checked: Str, findings: Str, options: Str = "") -> CommandResult {
+  run_on(checked, findings, "--brief {options}", with_category)
+}
+
+fn one_line(line: Str) -> CommandResult { CommandResult { exit_code: 0, stdout: "{line}\n" } }
+
+test "--brief gives the figures and the verdict, after duplicates are merged" with scenarios {
+  findings = found_by("Ann Bob", 6)
+    + found_by("Ann", 7)
+    + found_by("Bob", 6, "forms", "/pay")
+    + "Ann,/pay,card,forms\nBob,/pay,card-label,forms\nAnn,/pay,card,forms\n"
+  with_tool(() => {
+    write_file("same.csv", "defect,same_as\ncard-label,card\n")
+    expect run_brief(both_on_two_pages, findings, "--duplicates same.csv") == one_line(
+      "Defects found: 20. Likely remaining: 5. Estimated total: 25. Another review is worthwhile."
+    )
+  })
+}
+
+test "--brief can advise stopping" with scenarios {
+  findings = found_by("Ann Bob", 14) + found_by("Ann", 2) + found_by("Bob", 2)
+  with_tool(() => {
+    expect run_brief(both_on_two_pages, findings, "--worth 2")
+      == one_line("Defects found: 18. Likely remaining: 0. Estimated total: 18. {stop}")
+  })
+}
+
+test "--brief cautions that the overlap is thin, and gives no reason for its verdict"
+    with scenarios {
+  findings = found_by("Ann Bob", 2) + found_by("Ann", 2) + found_by("Bob", 1)
+  with_tool(() => {
+    expect run_brief(both_on_two_pages, findings) == one_line(
+      "Defects found: 5. Likely remaining: 1. Estimated total: 6. {thin} "
+        + "Another review may be worthwhile."
+    )
+  })
+}
+
+test "--brief offers no total without overlap" with scenarios {
+  findings = found_by("Ann", 2) + found_by("Bob", 1, "forms", "/pay")
+  with_tool(() => {
+    expect run_brief(both_on_two_pages, findings, each("", "--site"))
+      == one_line("Defects found: 3. No total is offered. Another review may be worthwhile.")
+  })
+}
+
+test "--brief compares the chosen auditors, and points to any warnings" with scenarios {
+  findings = found_by("Ann Bob", 2)
+    + found_by("Ann", 5)
+    + found_by("Bob", 4)
+    + found_by("Cy", 2)
+    + "Ann,/,menu,keys\nBob,/,menu,forms\n"
+  with_tool(() => {
+    expect run_brief("{two_auditors}Cy,/\n", findings, "--auditor Bob --auditor Ann") == one_line(
+      "Defects found: 14. Likely remaining: 3. Estimated total: 17. {thin} "
+        + "Another review is worthwhile. Check the input: see the full report."
+    )
+  })
+}
+
+test "--brief goes by --site and --worth" with scenarios {
+  (worth, verdict) = each((4, stop), (3, "Another review may be worthwhile."))
+  findings = found_by("Ann Bob", 9)
+    + found_by("Ann", 2)
+    + found_by("Bob", 3)
+    + found_by("Bob Cy", 8, "forms", "/pay")
+    + found_by("Bob", 3, "forms", "/pay")
+    + found_by("Cy", 3, "forms", "/pay")
+  with_tool(() => {
+    expect run_brief("{two_auditors}Bob,/pay\nCy,/pay\n", findings, "--site --worth {worth}")
+      == one_line("Defects found: 28. Likely remaining: 2. Estimated total: 30. {verdict}")
+  })
+}
+
+test "--brief refuses what the full report refuses" with scenarios {
+  findings = "Ann,/,menu,keys\nZed,/,menu,keys\n"
+  with_tool(() => {
+    outcome = run_brief(both_on_two_pages, findings)
+    expect outcome.exit_code == 1 and outcome.stdout == "" and outcome.stderr.contains("Zed")
+    expect outcome == run_on(both_on_two_pages, findings, columns: with_category)
+    expect run_brief("Ann,/\n", "") == refusal(1, "a comparison needs at least two auditors")
+  })
+}
+
+test "the total in one line takes in the defects on pages that were left out" with scenarios {
+  findings = found_by("Ann Bob", 9)
+    + found_by("Ann", 10)
+    + found_by("Bob", 10)
+    + found_by("Ann", 50, "forms", "/b")
+  with_tool(() => {
+    // The shared pages' total is only 39.
+    expect run_brief("{two_auditors}Ann,/b\n", findings) == one_line(
+      "Defects found: 79. Likely remaining: 10. Estimated total: 89. Another review is worthwhile."
+    )
+  })
+}
+
+test "advice to stop in one line doesn't cover the pages that were left out" with scenarios {
+  with_tool(() => {
+    expect run_brief("{two_auditors}Ann,/a\n", found_by("Ann Bob", 7) + "Bob,/b,x,\n") == one_line(
+      "Defects found: 8. Likely remaining: 0. Estimated total: 8. {stop} That's only for the shared "
+        + "pages. The 2 pages left out may still need one. Check the input: see the full report."
+    )
+  })
+}
+
+test "a total that's only a minimum is called one in one line too" with scenarios {
+  // Cy checked a page alone, or found what the others are thought to have missed.
+  (page, options) = each(("/b", "--site"), ("/", "--auditor Ann --auditor Bob"))
+  findings = found_by("Ann Bob", 2) + found_by("Cy", 1, "forms", page)
+  with_tool(() => {
+    expect run_brief("{two_auditors}Cy,{page}\n", findings, options) == one_line(
+      "Defects found: 3. Likely remaining: 0. Estimated total: 3. The total is only a minimum. "
+        + "{thin} Another review may be worthwhile."
+    )
   })
 }

@@ -1,0 +1,82 @@
+// Gives the answer in one line, for --brief. It starts from the same analysis as the full report.
+import ./advice { Threshold }
+import ./analysis { Analysis }
+import ./audit { Audit }
+import ./report
+import ./site { Site }
+import ./site_advice { SiteVerdict }
+import ./site_report
+import ./warnings
+
+pub data Brief {
+  found: Size,  // Distinct defects that anyone found on any page.
+  figures: Figures?,
+  verdict: SiteVerdict,
+  pages_left_out: Int,  // Those that the verdict doesn't cover.
+  has_warnings: Bool,
+}
+
+pub data Figures { remaining: Size, total: Int, is_minimum: Bool, is_thin: Bool }
+
+pub fn of_shared_pages(submitted: Audit, compared: Set<Text>, worth: Threshold) -> Brief {
+  analyzed = Analysis(submitted, compared, worth)
+  without_total = Brief {
+    found: analyzed.merged.defects().size,
+    figures: none,
+    verdict: :unclear,
+    pages_left_out: analyzed.pages_left_out(),
+    has_warnings: not warnings.on_shared_pages(submitted, analyzed).is_empty(),
+  }
+
+  :estimated(conclusions) = analyzed.outcome else return without_total
+  estimate = conclusions.estimate
+  Brief {
+    ..without_total,
+    figures: Figures {
+      remaining: estimate.remaining,
+      total: estimate.site_total(),  // The shared pages' total could be below `found`.
+      is_minimum: estimate.is_overtaken(),
+      is_thin: analyzed.overlap.is_thin(),
+    },
+    verdict: match conclusions.verdict {
+      :worthwhile => :worthwhile
+      :unclear(_) => :unclear
+      :not_worthwhile => :not_worthwhile
+    },
+  }
+}
+
+pub fn of_site(submitted: Audit, compared: Set<Text>, worth: Threshold) -> Brief {
+  site = Site(submitted, compared, worth)
+  Brief {
+    found: site.found(),
+    figures: site.estimate.map(estimate => Figures {
+      remaining: estimate.remaining,
+      total: estimate.total(),
+      is_minimum: estimate.range is none,
+      is_thin: estimate.is_thin,
+    }),
+    verdict: site.verdict,
+    pages_left_out: 0,
+    has_warnings: not warnings.on_site(submitted, site).is_empty(),
+  }
+}
+
+pub fn Brief.line(self) -> Text {
+  var sentences: List<Text> = ["Defects found: {@found}."]
+  if @figures is some(figures) {
+    sentences.push("Likely remaining: {figures.remaining}. Estimated total: {figures.total}.")
+    if figures.is_minimum { sentences.push("The total is only a minimum.") }
+    if figures.is_thin { sentences.push(report.thin_overlap) }
+  } else {
+    sentences.push("No total is offered.")
+  }
+
+  sentences.push(site_report.verdict_sentence(@verdict))
+  if @verdict is :not_worthwhile and @pages_left_out > 0 {
+    sentences.push(report.limit_of_stop(@pages_left_out))
+  }
+
+  if @has_warnings { sentences.push("Check the input: see the full report.") }
+  sentences.join(" ") + "\n"
+}
