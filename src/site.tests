@@ -6,50 +6,7 @@ import ./analysis { Analysis, Conclusions }
 import ./audit { Duplicate, Finding }
 import ./estimate { Estimate }
 import ./site_report
-
-data World { audit: Audit, compared: List<Text>, worth: Threshold }
-
-const kinds: List<Text> = ["forms", "keys", "video"]
-
-fn random_world(edit rng: random.Rng) -> World {
-  var auditors = List.filled_by(2 + rng.below(4), number => "a{number}")
-  pages = List.filled_by(1 + rng.below(6), number => "/{number}")
-
-  // A tidy audit has a chance of advice to stop.
-  is_tidy = rng.chance(0.4)
-  (coverage, skill) = if is_tidy { (0.85, 0.6 + 0.3 * rng.float()) } else { (0.6, rng.float()) }
-  var audit = Audit { checked: Map(), findings: [] }
-  for auditor in auditors {
-    var own = pages.filter(_ => rng.chance(coverage)) + [pages[rng.below(pages.size)]]
-    rng.shuffle(edit own)
-    audit.checked[auditor] = Set.of(own)
-  }
-
-  for page in pages {
-    for number in 0..if is_tidy { 12 } else { rng.below(10) } {
-      defect = if rng.chance(0.15) { "anywhere{number}" } else { "{page}-{number}" }
-      for auditor in auditors {
-        chance = if audit.checked[auditor].has(page) { skill } else if is_tidy { 0.0 } else { 0.05 }
-        while rng.chance(chance) {
-          category = kinds[if rng.chance(0.1) { rng.below(3) } else { number / 4 }]
-          audit.findings.push(Finding { auditor, page, defect, category })
-          if rng.chance(0.8) { break }
-        }
-      }
-    }
-  }
-
-  rng.shuffle(edit audit.findings)
-  ids = audit.findings.map(finding => finding.defect)
-  for _ in 0..min(rng.below(4), ids.size) {
-    (defect, same_as) = (ids[rng.below(ids.size)], ids[rng.below(ids.size)])
-    audit.duplicates.push(Duplicate { defect, same_as })
-  }
-
-  rng.shuffle(edit auditors)
-  if auditors.size > 2 and not is_tidy and rng.chance(0.4) { _ = auditors.pop() }
-  World { audit, compared: auditors, worth: 1 + rng.below(6) }
-}
+import ./worlds { World, kinds, random_world }
 
 data ModelGroup {
   auditors: List<Text>,
@@ -259,7 +216,9 @@ fn review_words(world: World, groups: [ModelGroup]) -> List<Text> {
 
 fn prose(printed: Str) -> Text { printed.words().list().join(" ") }
 
-fn World.site_prose(self) -> Text { prose(site_report.write(@audit, Set.of(@compared), @worth)) }
+fn site_prose(world: World) -> Text {
+  prose(site_report.write(world.audit, Set.of(world.compared), world.worth))
+}
 
 test "the report on the whole site matches a slow model" {
   var rng = random.new(1), seen = Map<Text, Int>()
@@ -268,7 +227,7 @@ test "the report on the whole site matches a slow model" {
   ]
   for _ in 0..600 {
     world = random_world(edit rng)
-    (printed, groups) = (world.site_prose(), model_of(world))
+    (printed, groups) = (site_prose(world), model_of(world))
     estimated = groups.filter(group => group.figures is not none).sum(group => group.pages.size)
     expect printed.starts_with(
       "Scope Auditors compared {world.compared.join(", ")} "
@@ -318,5 +277,5 @@ test "a repeat on the same page changes nothing in the report on the whole site"
   world = random_world(edit rng)
   var repeated = copy world
   repeated.audit.findings += world.audit.findings.filter(_ => rng.chance(0.5))
-  expect repeated.site_prose() == world.site_prose()
+  expect site_prose(repeated) == site_prose(world)
 }

@@ -1,0 +1,67 @@
+// Checks the line against the printed report, on random audits. main.tests has the owner's cases.
+import random
+import ./worlds { random_world }
+
+// The word after this label, if the report has it.
+fn figure(prose: Str, label: Str) -> Int? {
+  rest = try prose.cut_text("{label} ").1
+  rest.cut(' ').0.trim_suffix(".").to_int() else panic("expected a number")
+}
+
+// The line, as someone would copy it out of the report by hand.
+fn copied_from(printed: Str) -> Text {
+  prose = printed.words().list().join(" ")
+  found = figure(prose, "Defects on all pages") else panic("every report has it")
+  var sentences: List<Text> = ["Defects found: {found}."]
+  if figure(prose, "Likely remaining") is some(remaining) {
+    total = figure(prose, "on pages left out, the total is")
+      else figure(prose, "Estimated total")
+      else panic("a remainder comes with a total")
+    expect total == found + remaining and total >= found
+    sentences.push("Likely remaining: {remaining}. Estimated total: {total}.")
+  }
+
+  thin = "The overlap is thin, so these figures are rough and probably too low."
+  stop = "Another review is not worthwhile, unless it uses a different method."
+  for (phrase, sentence) in [
+    ("No total is offered", "No total is offered."),
+    ("only a minimum", "The total is only a minimum."),
+    (thin, thin),
+    ("Another review is worthwhile", "Another review is worthwhile."),
+    ("Another review may be worthwhile", "Another review may be worthwhile."),
+    (stop, stop),
+  ] {
+    if prose.contains(phrase) { sentences.push(sentence) }
+  }
+
+  // Whatever qualifies advice to stop comes between it and the yields.
+  limit = (prose.cut_text(stop).1 else "").cut_text("One more auditor").0.trim()
+  if not limit.is_empty() { sentences.push(limit) }
+  if prose.contains("Check the input") { sentences.push("Check the input: see the full report.") }
+  sentences.join(" ") + "\n"
+}
+
+test "the line never disagrees with the full report" {
+  is_site = each(false, true)
+  var rng = random.new(3), lines = List<Text>()
+  for _ in 0..600 {
+    world = random_world(edit rng)
+    (audit, compared, worth) = (world.audit, Set.of(world.compared), world.worth)
+    (answer, printed) = if is_site {
+      (of_site(audit, compared, worth), site_report.write(audit, compared, worth))
+    } else {
+      (of_shared_pages(audit, compared, worth), report.write(audit, compared, worth))
+    }
+
+    expect answer.line() == copied_from(printed)
+    lines.push(answer.line())
+  }
+
+  // Each sentence was tried both present and absent.
+  for phrase in ["No total", "minimum", "thin", "is worthwhile", "may be", "is not", "Check the"] {
+    expect 5 <= lines.count(line => line.contains(phrase)) <= lines.size - 5
+  }
+
+  expect lines.any(line => line.contains("left out")) == not is_site
+  expect lines.any(line => line.contains("is not") and not line.contains("left out"))
+}
