@@ -34,6 +34,7 @@ pub fn Analysis.new(submitted: Audit, compared: Set<Text>, worth: Threshold) -> 
   require compared.size >= 2
 
   claim is_tally(result.overlap, submitted, compared)
+  claim if result.merged.defects() returns ids { ids.size == census.defects(submitted).size }
 
   // A total is offered exactly when there's some overlap.
   claim (result.outcome is :estimated(_)) == result.overlap.exists()
@@ -97,7 +98,7 @@ pub fn Analysis.new(submitted: Audit, compared: Set<Text>, worth: Threshold) -> 
   proof counts_are_right(submitted, compared, sample.finders)
   proof overlap_is_real(submitted, merged, compared, sample.finders)
   proof found_is_right(submitted, merged, compared, merged.defects_on(sample.pages))
-  proof if outcome is :estimated(_) { found_on_site_is_right(submitted, merged, merged.defects()) }
+  proof if merged.defects() returns ids { found_on_site_is_right(submitted, merged, ids) }
   Analysis { merged, sample, overlap, outcome }
 }
 

@@ -2,6 +2,7 @@
 import ./advice { Threshold }
 import ./analysis { Analysis }
 import ./audit { Audit }
+import ./census
 import ./report
 import ./site { Site }
 import ./site_advice { SiteVerdict }
@@ -19,6 +20,21 @@ pub data Brief {
 pub data Figures { remaining: Size, total: Int, is_minimum: Bool, is_thin: Bool }
 
 pub fn of_shared_pages(submitted: Audit, compared: Set<Text>, worth: Threshold) -> Brief {
+  require compared.size >= 2
+
+  claim is_sound(result, submitted)
+  claim (result.figures is not none) == census.has_overlap(submitted, compared)
+
+  // The figures and the verdict are those that the full report is made from.
+  claim if Analysis(submitted, compared, worth) returns full and full.outcome is :estimated(own) {
+    result.figures is some(figures)
+      and figures.remaining == own.estimate.remaining
+      and figures.total == own.estimate.site_total()
+      and figures.is_minimum == (own.estimate.found_by_others > 0 and own.estimate.remaining == 0)
+      and (result.verdict is :worthwhile) == (own.verdict is :worthwhile)
+      and (result.verdict is :not_worthwhile) == (own.verdict is :not_worthwhile)
+  }
+
   analyzed = Analysis(submitted, compared, worth)
   without_total = Brief {
     found: analyzed.merged.defects().size,
@@ -47,6 +63,19 @@ pub fn of_shared_pages(submitted: Audit, compared: Set<Text>, worth: Threshold) 
 }
 
 pub fn of_site(submitted: Audit, compared: Set<Text>, worth: Threshold) -> Brief {
+  claim is_sound(result, submitted)
+
+  // The figures and the verdict are those that the full report is made from.
+  claim if Site(submitted, compared, worth) returns full {
+    result.verdict == full.verdict and match (result.figures, full.estimate) {
+      (some(figures), some(own)) => figures.remaining == own.remaining
+        and figures.total == own.total()
+        and figures.is_minimum == (own.range is none)
+      (none, none) => true
+      else => false
+    }
+  }
+
   site = Site(submitted, compared, worth)
   Brief {
     found: site.found(),
@@ -59,6 +88,17 @@ pub fn of_site(submitted: Audit, compared: Set<Text>, worth: Threshold) -> Brief
     verdict: site.verdict,
     pages_left_out: 0,
     has_warnings: not warnings.on_site(submitted, site).is_empty(),
+  }
+}
+
+// The total is never below the distinct defects handed in, and nobody is told to stop on no total
+// or a mere minimum.
+spec fn is_sound(brief: Brief, submitted: Audit) -> Bool {
+  brief.found == census.defects(submitted).size and match brief.figures {
+    some(figures) => figures.total == brief.found + figures.remaining
+      and figures.total >= brief.found
+      and not (figures.is_minimum and brief.verdict is :not_worthwhile)
+    none => brief.verdict is :unclear
   }
 }
 
