@@ -22,3 +22,6 @@ awk 'BEGIN {
 # 190 pairs of auditors * 15,000 * 15,000 / 100,001 = 427,496 remain.
 grep -Eq 'Distinct defects found +400000$' report.txt
 grep -Eq 'Estimated total +827496$' report.txt
+
+"$PROGRAM" findings.csv --checked checked.csv --duplicates duplicates.csv --brief > line.txt
+grep -q '^Defects found: 400000\. Likely remaining: 427496\. Estimated total: 827496\. ' line.txt

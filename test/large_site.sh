@@ -29,3 +29,6 @@ grep -Eq 'Pages with an estimate +10000 of 10000$' report.txt
 grep -Eq 'Distinct defects found +400000$' report.txt
 grep -Eq 'Estimated total +623000$' report.txt
 [ "$(grep -c '^  Send ' report.txt)" = 1000 ]
+
+"$PROGRAM" findings.csv --checked checked.csv --duplicates duplicates.csv --site --brief > line.txt
+grep -q '^Defects found: 400000\. Likely remaining: 223000\. Estimated total: 623000\. ' line.txt
