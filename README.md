@@ -36,6 +36,20 @@ That prints [example/site-report.txt](example/site-report.txt), which includes:
 
 It ends by saying which pages to review next, and who to send.
 
+For one line to put in an email, add `--brief`, with or without `--site`:
+
+    tmp/undiscovered example/findings.csv --checked example/checked.csv \
+      --duplicates example/duplicates.csv --brief
+
+That prints:
+
+    Defects found: 22. Likely remaining: 5. Estimated total: 27. Another review is worthwhile.
+
+The line counts the defects found on all pages, so its total takes in the 2 that were found only on a
+page left out. Without `--site`, its remainder and verdict are still just for the shared pages. It also
+says if the total is only a minimum, if the overlap is thin, if advice to stop leaves pages out, and if
+the full report has warnings.
+
 ## Input
 
 The files are UTF-8 CSV with a header row, separated by commas, semicolons, tabs or bars. Other
@@ -50,6 +64,7 @@ columns are ignored.
 - `--auditor Ana --auditor Ben` compares only those auditors, which helps if another checked few pages.
 - `--worth 3` says that a review has to find 3 new defects to be worthwhile. The default is 1.
 - `--site` reports on the whole site, and not just the pages that all of the compared auditors checked.
+- `--brief` prints one line in place of the report.
 
 The exit code is 0 for a report, even one with no total; 1 for bad data or fewer than two auditors;
 2 for a bad command line or an unreadable file; and 3 if the report couldn't be written.
@@ -159,3 +174,18 @@ Only tested:
 
 The printed report, apart from its warnings, is compared with a slow model on 600 random audits. That model
 takes each group's own figures from the code that's used without `--site`.
+
+### With `--brief`
+
+These proofs end with the figures in [src/brief.stet](src/brief.stet) that the line is made from. With or
+without `--site`, for every run that doesn't panic:
+
+- "Defects found" is the distinct defects that anyone reported, on any page. The total is those plus the
+  remainder, so it's never below them.
+- There's a total exactly when the full report has one. The remainder and the verdict are the report's,
+  and so is the total, counting the defects on pages left out.
+- With no total, the verdict is "may be worthwhile". It's never "not worthwhile" if the total is only a
+  minimum.
+
+Only tested: printing the line, including its cautions and its pointer to the warnings. It's compared with
+the printed report on 600 random audits, both with and without `--site`.

@@ -14,6 +14,10 @@ diff "$example/report.txt" report.txt
 run_example --site > site-report.txt
 diff "$example/site-report.txt" site-report.txt
 
+run_example --brief > line.txt
+echo 'Defects found: 22. Likely remaining: 5. Estimated total: 27. Another review is worthwhile.' \
+  | diff - line.txt
+
 # A report that can't be written is an error.
 code=0
 run_example > /dev/full 2> errors.txt || code=$?
