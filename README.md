@@ -107,10 +107,16 @@ don't count, and while nobody has found it, each of those groups may count it as
 
 ## What's proved, and what's tested
 
-This first part is about the report without `--site`. The proofs start with the audit as it was read
-from the files, and the choice of auditors. They end with the figures that the report is made from, in
-[src/analysis.stet](src/analysis.stet). [src/census.stet](src/census.stet) says what each count means.
-For every run that doesn't panic:
+The proofs are about the rules listed below, and don't show that an estimate is near the truth. They
+start from the audit as it was read, and end before anything is printed. So reading the files and the
+command line, including which names count as the same, is only tested, and so is all printing. They hold
+for every run that doesn't crash. Overflow, indexes and that at least two auditors are compared are
+checked at run time.
+
+### Without `--site`
+
+Proved, in [src/analysis.stet](src/analysis.stet), with each count defined in
+[src/census.stet](src/census.stet):
 
 - Two findings are merged exactly when they have the same id, or a chain of declared duplicates joins
   their ids. Merging changes nothing else in a finding.
@@ -118,10 +124,11 @@ For every run that doesn't panic:
   "Nothing was found" is never the reason for offering none if anyone found a defect there.
 - The total is the distinct defects that anyone found on the shared pages plus the remainder, and is
   never below them. The total with the other pages is never below all the distinct defects found.
-- f1, f2, each Zi and the number of repeat finds are those of the compared auditors' findings on the
-  shared pages, with each auditor counted once for each defect.
-- The remainder is R, rounded, less what only auditors outside the comparison found on the shared
-  pages, and at least 0. Both ends of the range come down by the same amount, to no less than 0.
+- The counts behind the estimate (f1, f2, each Zi and the finds of a defect that another auditor also
+  found) come from the compared auditors' findings on the shared pages. Each auditor counts once for each
+  defect.
+- The remainder is the method's R, rounded, less what only auditors outside the comparison found on the
+  shared pages, and at least 0. Both ends of the range come down by the same amount, to no less than 0.
 - Findings on a page that was left out can't move those counts, the remainder, the shared pages' total,
   the range or the verdict, or decide whether there's a total. Nor can an auditor's repeat of a defect
   that they reported on a shared page, under any of its ids. That holds for the same declared
@@ -136,56 +143,58 @@ For every run that doesn't panic:
   `--worth` and over a fifth of the shared pages' total.
 
 Only tested:
-- Reading the files and the command line, including which names count as the same.
-- Printing: that each figure and verdict appears in its place, the scope and overlap tables, the
-  cautions, the warnings, calling a total a minimum, the other reasons and the advice when there's no
-  total, and that advice to stop is limited to the shared pages.
-- The range before it's lowered, which is worked out in floating point. On simulated sites with 100
-  equally hard defects, the totals average within 3 of that, and at least 9 ranges in 10 hold the truth.
+- The scope and overlap tables, the cautions and the warnings. That includes calling a total a minimum,
+  and saying that advice to stop covers just the shared pages.
+- The advice when there's no total, and which reason is given for that, apart from the rule above.
+- The 95% range, apart from taking off the outside auditors' finds. On simulated sites with 100 equally
+  hard defects and two to five auditors, the totals average 97 to 103, and at least 9 ranges in 10 hold
+  the truth. That doesn't rule out a range that's far too wide.
 - Which category a defect is in, each category's counts and the size of its share, and that left-out
   pages and repeats don't move them. A second report can still fill in a category that its auditor had
   left blank.
 
 The printed overlap, totals, estimators and categories are compared with a separate slow model on 800
-random audits. Overflow, indexes and that at least two auditors are compared are checked at run time.
+random audits.
 
 ### With `--site`
 
-These proofs end with the figures in [src/site.stet](src/site.stet). For every run that doesn't panic:
+Proved, in [src/site.stet](src/site.stet):
 
-- Each page is in the one group of just those compared auditors who checked it, and groups with more
-  auditors come first. A group's estimate compares only its own auditors, who all checked all its pages.
+- Each page is in exactly one group, whose auditors are just the compared ones who checked that page.
+  Groups with more auditors come first.
 - Each defect counts in the first group where anyone reported it, and in no other. The groups' defects add
   up to the distinct defects found. The total is those plus the groups' remainders, so it's never below them.
-- The group of all the compared auditors has just the shared pages, and every report on them counts.
+- The group of all the compared auditors has just the shared pages, and no report on them is set aside.
 - A group has an estimate exactly when two of its auditors reported, on its pages, the same defect that
   counts there. A total is offered exactly when some group has one.
 - The total has a range exactly when every group has a full estimate.
 - The verdict is never "not worthwhile" while any group lacks a full estimate, or while the remainder of
-  the site or of any group is at least `--worth` and over a fifth of its total. Given the summed yields and
-  the groups' own verdicts, it follows the rule in NOTES.md exactly.
+  the site or of any group is at least `--worth` and over a fifth of its total.
 
 Only tested:
-- That the shared pages' group has the same figures as the report without `--site`.
+- Each group's own remainder, total, range and verdict, which the rules above take as given. They should
+  follow the method, using only that group's auditors and the reports that count there. So the shared
+  pages' group should have the same figures as the report without `--site`.
+- The rest of the verdict's rule, which is in NOTES.md. The step that picks a verdict is proved to follow
+  it, but not that the report gives that step the right figures and uses its answer.
 - The order of groups with as many auditors, the ends of the site's range, the summed yields, the
   categories, and where to look next.
-- Printing, including the warnings, the caution on thin overlap and calling a total without a range a
-  minimum.
+- The warnings, the caution on thin overlap, and calling a total without a range a minimum.
 
 The printed report, apart from its warnings, is compared with a slow model on 600 random audits. That model
 takes each group's own figures from the code that's used without `--site`.
 
 ### With `--brief`
 
-These proofs end with the figures in [src/brief.stet](src/brief.stet) that the line is made from. With or
-without `--site`, for every run that doesn't panic:
+Proved, in [src/brief.stet](src/brief.stet), with or without `--site`:
 
 - "Defects found" is the distinct defects that anyone reported, on any page. The total is those plus the
   remainder, so it's never below them.
-- There's a total exactly when the full report has one. The remainder and the verdict are the report's,
-  and so is the total, counting the defects on pages left out.
+- There's a total exactly when the full report has one, and the remainder and the verdict are the report's.
+  Without `--site`, the total also counts the defects found only on pages left out, so it can be above
+  the report's "Estimated total". With `--site`, the two are the same.
 - With no total, the verdict is "may be worthwhile". It's never "not worthwhile" if the total is only a
   minimum.
 
-Only tested: printing the line, including its cautions and its pointer to the warnings. It's compared with
-the printed report on 600 random audits, both with and without `--site`.
+Only tested: the line's cautions and its pointer to the warnings. The printed line is compared with the
+printed report on 600 random audits, both with and without `--site`.
