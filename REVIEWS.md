@@ -77,3 +77,71 @@ And two that no document mentions:
   finding is lost with no warning.
 - `no alt` with a no-break space, as pasted from a web page, is a different id from `no alt` with a plain
   one. They look the same, and their overlap is lost with no warning.
+
+## 2027-01-07, of 9f8170f
+
+This looks where the review above didn't. The code is the same, so its four bugs still stand.
+
+- On 4,000 random audits, a separate model agreed with every warning and its order, with and without
+  `--site`. Without `--site`, it also agreed with the pages left out, the overlap tables, the three
+  estimators, the likely yield and the categories, but for three exact ties between shares.
+- 3,000 awkward files from another CSV writer read the same as plain ones, and the 24 given cases pass.
+- I tried odd options, outputs that can't be written, and 16 large shapes, such as a chain of 300,000
+  duplicates, 65,535 groups and 16,000 columns. None took over 4 s, and I saw no panic.
+- In 13 simulated settings with equally hard defects, and 1 to 60 groups, 86% to 100% of the `--site`
+  ranges held the truth. With many groups, nearly every miss was a range that began too high.
+
+I found no new wrong figure. Both bugs are small, and are in how names are printed.
+
+### Bugs, worst first
+
+1. **A warning about a doubled space names the wrong page, and so says something false.**
+
+       printf 'auditor,page\nAnn,Home page\nBob,Home page\n' > checked.csv
+       printf 'auditor,page,defect\nAnn,Home  page,a\nBob,Home page,b\n' > findings.csv
+       tmp/main findings.csv --checked checked.csv --site
+
+   - Right: the warning quotes `Home  page`, with both spaces. Pages have to match exactly, and that typo
+     is what the user has to find.
+   - Got: `Ann has findings on "Home page", but isn't listed as having checked it.` She is listed for
+     just that page. "Where to look next" then sends both Ann and someone new to `Home page`, and the
+     typo appears nowhere. Without `--site` the warning is the same, though Scope shows both spaces.
+
+2. **A direction mark inside a name is printed as `�` in warnings and in "Where to look next".** Such
+   marks are common in pasted Hebrew and Arabic.
+
+       printf 'auditor,page\nDana\342\200\217 Levi,/\nBob,/\nBob,/a\n' > checked.csv
+       printf 'auditor,page,defect\nDana Levi,/a,x\n' > findings.csv
+       tmp/main findings.csv --checked checked.csv --site
+
+   - Right: `Dana Levi`, as in the same report's tables. NOTES.md says that names ignore invisible
+     characters.
+   - Got: `Dana� Levi has findings on "/a"` and `Send Dana� Levi`.
+
+### For the owner to decide
+
+These follow from README.md and NOTES.md, but could mislead a client.
+
+- **With `--site`, sorting the checked file can turn "worthwhile" into advice to stop.** Ann and Bob
+  checked `/`, and Cy and Dee `/shop`. Each pair has 8 defects of its own in common. Cy and Dee also both
+  found 12 in the menu, of which Ann found 6 on `/`, and Bob the other 6. With Ann listed first, it's
+  "Likely remaining: 4" and "Another review is worthwhile". With Cy first, it's 0 and "not worthwhile".
+  The order of `--auditor` does the same, and nothing warns of it. It's settled that the earlier group
+  takes a defect, but here only the order of the rows makes a group earlier.
+- **A placeholder for a clean page counts as overlap.** A blank `defect` is refused, so auditors may write
+  `none`. Ann found `a` and `b`, and Bob `c` and `d`, which rightly gets no total. Add `Ann,/a,none` and
+  `Bob,/a,none`, for a page that both checked, and it's 5 found and a total of 7, called thin.
+- **An auditor whose findings were never added can bring on advice to stop.** Ann and Bob have 10 defects
+  in common, and 2 and 1 alone: "may be worthwhile". List Cy as having checked the page too, with no
+  findings, and it's "not worthwhile". There's no warning, so `--brief` shows no sign of it.
+- **A category can show 0 remaining where it wasn't estimated, and the note blames rounding.** With
+  `--site`, Ann and Bob agree on 8 `forms` defects on `/`, and Ann found 30 more on a page that only she
+  checked. The row is `forms 38 0`, unmarked, though the total above it is called a minimum. A category
+  that only an auditor outside the comparison found also gets 0, marked as a guess.
+- **More agreement can multiply the remainder, with no caution.** Three auditors each have 5 lone finds.
+  If two of them found 20 other defects, 4 remain. If the third found those 20 too, 75 do. That's the
+  method's formula when no defect was found exactly twice, and the overlap isn't called thin.
+- **A Markdown table is read as a file separated by bars, and its `|---|---|` row as data.** If both files
+  are such tables, `---` becomes an auditor, a page and a defect, so "Defects found" is one too high.
+- Greek drops its accents in capitals, so `εικόνα` and `ΕΙΚΟΝΑ` are two defects. Whoever takes the
+  Turkish bug above may want to settle this too.
