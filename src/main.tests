@@ -572,3 +572,29 @@ test "a total that's only a minimum is called one in one line too" with scenario
     )
   })
 }
+
+// Rows that say that each of these auditors checked the page.
+fn checked_by(auditors: Str, page: Str = "/") -> Text {
+  auditors.words().map(auditor => "{auditor},{page}\n").join("")
+}
+
+test "a team that agrees has a range no wider than if two of them had a lone find" with scenarios {
+  team = "Ann Bob Cy Dee Eli Fay"
+  lone = each("", found_by("Ann", 1) + found_by("Bob", 1))
+  with_tool(() => {
+    outcome = run_on(checked_by(team), found_by(team, 20) + lone, columns: with_category)
+    expect says(outcome, "(95% range: about 0 to 12)")
+  })
+}
+
+test "the site's range and advice follow the top for one auditor's lone finds" with scenarios {
+  team = "Ann Bob Cy Dee"
+  findings = found_by(team, 6) + found_by("Ann Cy", 3) + found_by("Bob Dee", 2) + found_by("Dee", 3)
+  with_tool(() => {
+    outcome = run_on(checked_by(team), findings, "--site --worth 2", with_category)
+    expect says(outcome, "Remaining Ann, Bob, Cy, Dee 1 14 0 (about 0 to 7) Estimate")
+    expect says(outcome, "Likely remaining 0 (95% range: about 0 to 7) Estimated total 14 ")
+    expect says(outcome, "Advice {stop} One more auditor like these should find about 0.0 new")
+    expect says(outcome, "or 0.6 at the top of their ranges.")
+  })
+}
