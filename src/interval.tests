@@ -33,6 +33,33 @@ test "the range holds the estimate, and never claims that nothing can remain" (
   expect range.low <= estimators.unequal_skill(overlap) <= range.high and range.high > 0
 }
 
+type TeamSize = Int where 2 <= it <= 40
+
+test "an auditor with no lone finds never moves the range" (
+  alone: [u8; 2],
+  twice: u8,
+  team_size: TeamSize,
+  seed: u32,
+) {
+  // Both of a pair may have lone finds, or one, or neither.
+  pair: List<Size> = [each(0, Int(alone[0])), each(0, Int(alone[1]))]
+  var team = pair + List.filled(team_size - 2, 0), rng = random.new(seed)
+  rng.shuffle(edit team)
+  expect missed_interval(overlap_of(team, twice)) == missed_interval(overlap_of(pair, twice))
+}
+
+test "the top is never above what it would be after lone finds by the leader and anyone else" (
+  most: u8,
+  more: [u8; 2],
+  twice: u8,
+  team_size: TeamSize,
+) {
+  others: List<Size> = List.filled(team_size - 2, 0)
+  before = overlap_of(others + [0, most], twice)
+  after = overlap_of(others + [1 + Int(more[0]), 1 + Int(most) + more[1]], twice)
+  expect missed_interval(before).high <= missed_interval(after).high
+}
+
 // An audit of one page, where each auditor has their own chance of finding each defect.
 fn simulated_audit(edit rng: random.Rng, defect_count: Int, skills: [F64]) -> Audit {
   var audit = Audit { checked: Map(), findings: [] }
