@@ -76,7 +76,10 @@ defects were found there by exactly one auditor, f2 by exactly two, and Zi by au
 
 - **The remainder** R is the sum of Zi × Zj over all pairs of auditors, divided by f2 + 1. That's
   Chao's estimator for auditors of unequal skill, and Chapman's when there are two. Chao's Mh and the
-  jackknife are shown beside it as cross-checks. The range is log-normal, and approximate.
+  jackknife are shown beside it as cross-checks.
+- **The range** is log-normal, and approximate. When fewer than two auditors have lone finds, R is 0. The
+  bottom is then 0, and the top is taken as if just two had one more lone find: the auditor with the most,
+  and one other. That errs on the wide side.
 - **Categories** share R in proportion to their own (2P + f1) / (f2 + 1), where P is the sum of
   Zi × Zj within the category.
 - **Another review** should find R × f1 / (t × R + f1) new defects. However few that is, you aren't

@@ -24,8 +24,9 @@ fn missed_interval(overlap: Overlap) -> Interval {
   }
 
   // The estimate and its variance are both 0 here, which would claim certainty. So the top of the
-  // range is taken as if each auditor had one more lone find.
-  Interval { low: 0, high: log_normal(overlap.alone.map(alone => alone + 1), overlap.twice).high }
+  // range is taken as if the auditor with the most lone finds had one more, and one other had one.
+  most = overlap.alone.max() else panic("an overlap has at least two auditors")
+  Interval { low: 0, high: log_normal([most + 1, 1], overlap.twice).high }
 }
 
 // Chao's log-normal interval around `estimators.unequal_skill`, rounded outward. The variance comes

@@ -14,9 +14,10 @@ test "both ends are rounded outward" {
   expect missed_interval(overlap_of([21, 21], twice: 7)) == Interval { low: 22, high: 134 }
 }
 
-test "if only one auditor has lone finds, the top is taken as if each had one more" {
+test "if only one auditor has lone finds, the top is taken as if they and one other had one more" {
   top = missed_interval(overlap_of([23, 1], twice: 8)).high
   expect missed_interval(overlap_of([22, 0], twice: 8)) == Interval { low: 0, high: top }
+  expect missed_interval(overlap_of([0, 0, 22, 0], twice: 8)) == Interval { low: 0, high: top }
 }
 
 test "the range stays wide when no defect was found exactly twice" {
