@@ -547,7 +547,8 @@ test "the total in one line takes in the defects on pages that were left out" wi
   with_tool(() => {
     // The shared pages' total is only 39.
     expect run_brief("{two_auditors}Ann,/b\n", findings) == one_line(
-      "Defects found: 79. Likely remaining: 10. Estimated total: 89. Another review is worthwhile."
+      "Defects found: 79. Likely remaining: 10. Estimated total: 89. What remains on the 1 page left "
+        + "out isn't estimated. Another review is worthwhile."
     )
   })
 }
@@ -555,8 +556,30 @@ test "the total in one line takes in the defects on pages that were left out" wi
 test "advice to stop in one line doesn't cover the pages that were left out" with scenarios {
   with_tool(() => {
     expect run_brief("{two_auditors}Ann,/a\n", found_by("Ann Bob", 7) + "Bob,/b,x,\n") == one_line(
-      "Defects found: 8. Likely remaining: 0. Estimated total: 8. {stop} That's only for the shared "
-        + "pages. The 2 pages left out may still need one. Check the input: see the full report."
+      "Defects found: 8. Likely remaining: 0. Estimated total: 8. What remains on the 2 pages left "
+        + "out isn't estimated. {stop} That's only for the shared pages. The 2 pages left out may "
+        + "still need one. Check the input: see the full report."
+    )
+  })
+}
+
+test "a total in one line is followed by the pages that it doesn't estimate" with scenarios {
+  findings = found_by("Ann Bob", 8) + found_by("Ann", 3) + found_by("Ann", 9, "forms", "/a")
+  with_tool(() => {
+    expect run_brief("{two_auditors}Ann,/a\nAnn,/b\n", findings) == one_line(
+      "Defects found: 20. Likely remaining: 0. Estimated total: 20. What remains on the 2 pages left "
+        + "out isn't estimated. Another review may be worthwhile."
+    )
+  })
+}
+
+test "a page that's left out is mentioned even if nothing was found there" with scenarios {
+  findings = found_by("Ann Bob", 14) + found_by("Ann", 1) + found_by("Bob", 1)
+  with_tool(() => {
+    expect run_brief("{two_auditors}Ann,/a\n", findings, "--worth 2") == one_line(
+      "Defects found: 16. Likely remaining: 0. Estimated total: 16. What remains on the 1 page left "
+        + "out isn't estimated. {stop} That's only for the shared pages. The 1 page left out may "
+        + "still need one."
     )
   })
 }
