@@ -1,6 +1,6 @@
 // Works out the figures that the report is made from, starting with the audit as it was handed in.
 import ./advice { Threshold, Verdict, verdict }
-import ./audit { Audit, Finding }
+import ./audit { Audit, Finding, is_page }
 import ./categories { Category, share_remainder }
 import ./census
 import ./duplicates { is_same_defect }
@@ -35,6 +35,12 @@ pub fn Analysis.new(submitted: Audit, compared: Set<Text>, worth: Threshold) -> 
 
   claim is_tally(result.overlap, submitted, compared)
   claim if result.merged.defects() returns ids { ids.size == census.defects(submitted).size }
+
+  // Merging keeps every page, and the estimate takes in just the shared ones.
+  claim every page: Text { is_page(result.merged, page) == is_page(submitted, page) }
+  claim every page: Text {
+    result.sample.pages.has(page) == is_shared(submitted, compared, page)
+  }
 
   // A total is offered exactly when there's some overlap.
   claim (result.outcome is :estimated(_)) == result.overlap.exists()
@@ -102,7 +108,11 @@ pub fn Analysis.new(submitted: Audit, compared: Set<Text>, worth: Threshold) -> 
   Analysis { merged, sample, overlap, outcome }
 }
 
-pub fn Analysis.pages_left_out(self) -> Int { @merged.pages().size - @sample.pages.size }
+pub fn Analysis.pages_left_out(self) -> Int {
+  claim (result > 0) == any page: Text { is_page(@merged, page) and not @sample.pages.has(page) }
+
+  @merged.pages().difference(@sample.pages).size
+}
 
 // Whether the counts that the estimators work from are those of the findings on the shared pages.
 pub spec fn is_tally(overlap: Overlap, audit: Audit, compared: Set<Text>) -> Bool {

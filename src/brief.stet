@@ -1,9 +1,10 @@
 // Gives the answer in one line, for --brief. It starts from the same analysis as the full report.
 import ./advice { Threshold }
 import ./analysis { Analysis }
-import ./audit { Audit }
+import ./audit { Audit, is_page }
 import ./census
 import ./report
+import ./sample { is_shared }
 import ./site { Site }
 import ./site_advice { SiteVerdict }
 import ./site_report
@@ -24,6 +25,11 @@ pub fn of_shared_pages(submitted: Audit, compared: Set<Text>, worth: Threshold) 
 
   claim is_sound(result, submitted)
   claim (result.figures is not none) == census.has_overlap(submitted, compared)
+
+  // No page drops out of the estimate without being counted as left out.
+  claim (result.pages_left_out > 0) == any page: Text {
+    is_page(submitted, page) and not is_shared(submitted, compared, page)
+  }
 
   // The figures and the verdict are those that the full report is made from.
   claim if Analysis(submitted, compared, worth) returns full and full.outcome is :estimated(own) {
@@ -103,6 +109,11 @@ spec fn is_sound(brief: Brief, submitted: Audit) -> Bool {
 }
 
 pub fn Brief.line(self) -> Text {
+  // A total never passes for the whole site's while pages were left out.
+  claim if @figures is not none and @pages_left_out > 0 {
+    result.contains(" left out isn't estimated.")
+  }
+
   var sentences: List<Text> = ["Defects found: {@found}."]
   if @figures is some(figures) {
     sentences.push("Likely remaining: {figures.remaining}. Estimated total: {figures.total}.")

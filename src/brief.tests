@@ -19,6 +19,13 @@ fn copied_from(printed: Str) -> Text {
       else panic("a remainder comes with a total")
     expect total == found + remaining and total >= found
     sentences.push("Likely remaining: {remaining}. Estimated total: {total}.")
+    if figure(prose, "Pages they all checked") is some(shared) {
+      pages = figure(prose, "Pages they all checked {shared} of") else panic("it says of how many")
+      left_out = (pages - shared).with_noun("page")
+      if shared < pages {
+        sentences.push("What remains on the {left_out} left out isn't estimated.")
+      }
+    }
   }
 
   thin = "The overlap is thin, so these figures are rough and probably too low."
