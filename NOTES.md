@@ -1,12 +1,7 @@
 # Notes
 
 ## Open questions
-- **Which total should `--brief` give when defects were found only on pages left out?** The full report
-  has two: in example/, 25 for the shared pages, and 27 with those defects. The line counts the defects on
-  all pages, so the first could be below them, against rule 1. It gives the second, so its figures add up.
-  Unlike the report, it doesn't say that what remains on those pages isn't estimated.
-- **May `--brief` have two cautions that its ticket doesn't list?** Without them it would break rules 6,
-  10 and 11, so it says when a total is only a minimum, and when advice to stop leaves pages out.
+None.
 
 ## Rules that must always hold
 1. The estimated total is never below the number of distinct defects found.
@@ -28,6 +23,8 @@
     called a minimum.
 11. The line that `--brief` prints never disagrees with the full report for the same files and options.
     The rules above hold for it too.
+12. A line with a total always says so if pages were left out of its estimate. With `--site`, it does that
+    by calling the total a minimum.
 
 ## Other rules
 - Auditors, defect ids, categories and column names ignore case and invisible characters, and the
@@ -103,8 +100,10 @@
 - The line has these sentences, in this order, and no others:
   1. The distinct defects that anyone reported, on any page.
   2. The remainder and the total, which is those defects plus the remainder, or "No total is offered."
-  3. "The total is only a minimum.", if the full report calls it one, with or without `--site`.
-  4. The caution on thin overlap, if the full report has it.
-  5. The verdict, in one of the three sentences that `--site` uses, with no reason for a "may be".
-  6. The full report's two sentences on the pages left out, if it has them after advice to stop.
-  7. "Check the input: see the full report.", if that has any warning.
+  3. Without `--site`, if there's a total and pages were left out, even ones with no findings: "What
+     remains on the 2 pages left out isn't estimated.", or "the 1 page".
+  4. "The total is only a minimum.", if the full report calls it one, with or without `--site`.
+  5. The caution on thin overlap, if the full report has it.
+  6. The verdict, in one of the three sentences that `--site` uses, with no reason for a "may be".
+  7. The full report's two sentences on the pages left out, if it has them after advice to stop.
+  8. "Check the input: see the full report.", if that has any warning.

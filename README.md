@@ -43,12 +43,12 @@ For one line to put in an email, add `--brief`, with or without `--site`:
 
 That prints:
 
-    Defects found: 22. Likely remaining: 5. Estimated total: 27. Another review is worthwhile.
+    Defects found: 22. Likely remaining: 5. Estimated total: 27. What remains on the 1 page left out isn't estimated. Another review is worthwhile.
 
 The line counts the defects found on all pages, so its total takes in the 2 that were found only on a
-page left out. Without `--site`, its remainder and verdict are still just for the shared pages. It also
-says if the total is only a minimum, if the overlap is thin, if advice to stop leaves pages out, and if
-the full report has warnings.
+page left out. Without `--site`, its remainder and verdict are just for the shared pages, so it says how
+many were left out. It also says if the total is only a minimum, if the overlap is thin, if advice to stop
+leaves pages out, and if the full report has warnings.
 
 ## Input
 
@@ -112,9 +112,9 @@ don't count, and while nobody has found it, each of those groups may count it as
 
 The proofs are about the rules listed below, and don't show that an estimate is near the truth. They
 start from the audit as it was read, and end before anything is printed. So reading the files and the
-command line, including which names count as the same, is only tested, and so is all printing. They hold
-for every run that doesn't crash. Overflow, indexes and that at least two auditors are compared are
-checked at run time.
+command line, including which names count as the same, is only tested. So is all wording and printing,
+apart from one sentence of `--brief`. The proofs hold for every run that doesn't crash. Overflow, indexes
+and that at least two auditors are compared are checked at run time.
 
 ### Without `--site`
 
@@ -198,6 +198,9 @@ Proved, in [src/brief.stet](src/brief.stet), with or without `--site`:
   the report's "Estimated total". With `--site`, the two are the same.
 - With no total, the verdict is "may be worthwhile". It's never "not worthwhile" if the total is only a
   minimum.
+- Without `--site`, if there's a total and any page isn't shared, the line says that what's left out isn't
+  estimated.
 
-Only tested: the line's cautions and its pointer to the warnings. The printed line is compared with the
-printed report on 600 random audits, both with and without `--site`.
+Only tested: that sentence's place and its count of pages, the line's other cautions and its pointer to
+the warnings. The printed line is compared with the printed report on 600 random audits, both with and
+without `--site`.

@@ -14,7 +14,7 @@ pub data Brief {
   found: Size,  // Distinct defects that anyone found on any page.
   figures: Figures?,
   verdict: SiteVerdict,
-  pages_left_out: Int,  // Those that the verdict doesn't cover.
+  pages_left_out: Int,  // Those that the remainder and the verdict don't cover.
   has_warnings: Bool,
 }
 
@@ -117,6 +117,11 @@ pub fn Brief.line(self) -> Text {
   var sentences: List<Text> = ["Defects found: {@found}."]
   if @figures is some(figures) {
     sentences.push("Likely remaining: {figures.remaining}. Estimated total: {figures.total}.")
+    if @pages_left_out > 0 {
+      left_out = @pages_left_out.with_noun("page")
+      sentences.push("What remains on the {left_out} left out isn't estimated.")
+    }
+
     if figures.is_minimum { sentences.push("The total is only a minimum.") }
     if figures.is_thin { sentences.push(report.thin_overlap) }
   } else {

@@ -15,7 +15,8 @@ run_example --site > site-report.txt
 diff "$example/site-report.txt" site-report.txt
 
 run_example --brief > line.txt
-echo 'Defects found: 22. Likely remaining: 5. Estimated total: 27. Another review is worthwhile.' \
+echo "Defects found: 22. Likely remaining: 5. Estimated total: 27." \
+  "What remains on the 1 page left out isn't estimated. Another review is worthwhile." \
   | diff - line.txt
 
 # A report that can't be written is an error.
