@@ -621,3 +621,26 @@ test "the site's range and advice follow the top for one auditor's lone finds" w
     expect says(outcome, "or 0.6 at the top of their ranges.")
   })
 }
+
+test "the order of the auditors doesn't decide which group takes a shared defect" with scenarios {
+  (home, shop) = (checked_by("Ann Bob"), checked_by("Cy Dee", "/shop"))
+  (checked, options) = each(
+    (home + shop, ""),
+    (shop + home, ""),
+    (home + shop, "--auditor Cy --auditor Dee --auditor Ann --auditor Bob"),
+  )
+
+  var findings = found_by("Ann Bob", 8) + found_by("Cy Dee", 8, "forms", "/shop")
+  for id in 0..12 {
+    finder = if id < 6 { "Ann" } else { "Bob" }
+    findings.add("Cy,/shop,m{id},menu\nDee,/shop,m{id},menu\n{finder},/,m{id},menu\n")
+  }
+
+  with_tool(() => {
+    outcome = run_on(checked, findings, "--site {options}", with_category)
+    expect says(outcome, "Ann, Bob 1 20 4 (about 0 to 17) Cy, Dee 1 8 0 (about 0 to 3) Estimate")
+    expect says(outcome, "Likely remaining 4 (95% range: about 0 to 18) Estimated total 32 ")
+    expect says(outcome, "Another review is worthwhile.")
+    expect says(outcome, "Where to look next Send Cy (about 2.4 new defects) to: /")
+  })
+}
