@@ -25,11 +25,13 @@ None.
     The rules above hold for it too.
 12. A line with a total always says so if pages were left out of its estimate. With `--site`, it does that
     by calling the total a minimum.
+13. No total, remainder, range or verdict depends on the order of the checked file's rows, or of `--auditor`.
 
 ## Other rules
 - Auditors, defect ids, categories and column names ignore case and invisible characters, and the
   first spelling is shown. Pages have to match exactly. Spaces and invisible characters at either end
   of any cell, and blank rows, are ignored.
+- Names and categories sort ignoring case, with accented letters after z.
 - A row that isn't blank has to have as many cells as the header. Two columns with the same name are
   refused only if that column is read. A row whose required cells are all columns' names is refused,
   as a second header.
@@ -68,9 +70,10 @@ None.
 - The rules above about the shared pages apply to each group, with its own auditors and pages. Anyone
   else who reported there is outside its comparison.
 - A page that no compared auditor checked is in the group "(nobody)", even if only a finding names it.
-- Groups with more auditors come first. Ties go by their first auditor in the order of "Auditors
-  compared", then their second, and so on. Pages are in the checked file's order, taken an auditor at a
-  time, and then in the order of the findings.
+- Groups with more auditors come first. Ties go by name: each group's names are sorted, and the first are
+  compared, then the second, and so on. A group's names are still printed in the order of "Auditors
+  compared". Pages are in the checked file's order, taken an auditor at a time, and then in the order of
+  the findings.
 - A report in an earlier group moves its defect there, even if a later group loses an overlap. So it
   isn't a mere repeat under rule 5.
 - Only a defect's reports in its own group count, also for its category and any dispute. Disputes are

@@ -100,6 +100,10 @@ With `--site`, pages that exactly the same compared auditors checked form a *gro
 as above, as a comparison of its own. A defect counts only in the first group where anyone reported it,
 and groups with more auditors come first. The site's remainder is the sum of the groups'.
 
+Groups with as many auditors go in the order of their auditors' names. That tie is arbitrary, and can move
+the figures: if two such groups both saw a defect, renaming an auditor can change which one counts it.
+Reordering the checked file or `--auditor` changes no total, remainder, range or verdict.
+
 A group with under two auditors, or no overlap, has no estimate. One where outside auditors have used up
 the remainder has only a minimum. While there's a group of either kind, the site's total is called a
 minimum, and you aren't told to stop. [NOTES.md](NOTES.md) has the rules for the range and the advice.
@@ -115,6 +119,9 @@ start from the audit as it was read, and end before anything is printed. So read
 command line, including which names count as the same, is only tested. So is all wording and printing,
 apart from one sentence of `--brief`. The proofs hold for every run that doesn't crash. Overflow, indexes
 and that at least two auditors are compared are checked at run time.
+
+That no figure or verdict depends on the order of the checked file or of `--auditor` is only tested, by
+running random audits in two orders, both with and without `--site`.
 
 ### Without `--site`
 

@@ -1,6 +1,7 @@
 // Splits a site into groups of pages that can each be compared fairly, and gives each defect to
 // one.
 import ./audit { Audit, Finding, is_page }
+import ./input { name_key }
 
 // The pages that exactly these compared auditors checked.
 pub data Group { auditors: Set<Text>, pages: Set<Text> }
@@ -11,7 +12,8 @@ pub type Grouping {
 }
   claim are_positions(@positions, @groups)
 
-// Groups with more auditors come first, and ties go by the order of the compared auditors.
+// Groups with more auditors come first. Ties go by their auditors' names, since this order decides
+// where a defect counts, and so mustn't depend on how the auditors were listed.
 pub fn Grouping.new(audit: Audit, compared: Set<Text>) -> Grouping {
   claim are_groups(result.groups, audit, compared), is_largest_first(result.groups)
 
@@ -70,7 +72,8 @@ fn Group.new(auditors: [Text], pages: Set<Text>) -> Group {
 fn in_order(groups: [Group], compared: Set<Text>) -> List<Group> {
   claim is_permutation(result, groups), is_largest_first(result)
 
-  groups.sorted_by(group => (-group.auditors.size, ranks(group.auditors, compared)))
+  alphabetical = Set.of(compared.keys().sorted_by(auditor => name_key(auditor)))
+  groups.sorted_by(group => (-group.auditors.size, ranks(group.auditors, alphabetical).sorted()))
 }
 
 // For each page, the compared auditors who checked it. This goes through each auditor's pages,

@@ -7,12 +7,19 @@ fn groups_of(checked: [Str], compared: Str, findings: [Str] = []) -> List<Text> 
   })
 }
 
-test "groups with more auditors come first, and ties go by the order of the comparison" {
+test "groups with more auditors come first, and ties go by name" {
   checked = ["ann /a /ab /ac /all", "bob /ab /bc /all", "cy /c /bc /ac /all"]
   expect groups_of(checked, "ann bob cy")
     == ["ann bob cy: /all", "ann bob: /ab", "ann cy: /ac", "bob cy: /bc", "ann: /a", "cy: /c"]
   expect groups_of(checked, "cy ann bob")
-    == ["cy ann bob: /all", "cy ann: /ac", "cy bob: /bc", "ann bob: /ab", "cy: /c", "ann: /a"]
+    == ["cy ann bob: /all", "ann bob: /ab", "cy ann: /ac", "cy bob: /bc", "ann: /a", "cy: /c"]
+}
+
+test "names are sorted one at a time, ignoring case, and with accented letters after z" {
+  expect groups_of(["Éva /e", "Zed /z", "bob /b", "Ann /a"], "Éva Zed bob Ann")
+    == ["Ann: /a", "bob: /b", "Zed: /z", "Éva: /e"]
+  expect groups_of(["Anna /a", "Bob /a", "Zed /z", "Ann /z"], "Anna Bob Zed Ann")
+    == ["Zed Ann: /z", "Anna Bob: /a"]
 }
 
 test "pages keep the audit's order, and those that no compared auditor checked come last" {

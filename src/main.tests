@@ -445,7 +445,7 @@ test "--site reports on every group of pages, for the compared auditors" with sc
   with_tool(() => {
     expect says(
       run_on(checked, findings, "--site --auditor cy --auditor Bob --auditor Ann"),
-      "Remaining Cy, Bob 1 1 - (no overlap) Bob, Ann 1 1 0 (about 0 to 7) (nobody) 1 0 - (needs",
+      "Remaining Bob, Ann 1 1 0 (about 0 to 7) Cy, Bob 1 1 - (no overlap) (nobody) 1 0 - (needs",
     )
     expect not says(run_on(checked, findings), "Groups of pages")
     expect run_on(checked, findings, "--site --auditor Ann")

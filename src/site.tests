@@ -29,11 +29,11 @@ data ModelFigures {
   shares: Map<Text, Int>,
 }
 
-// Every choice of these auditors, with the larger ones first, and ties in the auditors' order.
+// Every choice of these auditors, with the larger ones first, and ties by their sorted names.
 fn teams(auditors: [Text]) -> List<List<Text>> {
   var all: List<List<Text>> = [[]]
   for auditor in auditors.reversed() { all = all.map(team => [copy auditor] + team) + all }
-  all.sorted_by(team => -team.size)
+  all.sorted_by(team => (-team.size, team.sorted()))
 }
 
 fn model_of(world: World) -> List<ModelGroup> {

@@ -258,8 +258,8 @@ test "auditors outside a group's comparison" {
     Groups of pages
       Checked by    Pages  Found  Remaining
       Cy, Bob, Ann      1      6          0  or more
-      Cy, Bob           1      3          0  (about 0 to 8)
       Bob, Ann          1      7          2  (about 0 to 19)
+      Cy, Bob           1      3          0  (about 0 to 8)
       (nobody)          1      1          -  (needs two auditors)
 
     Estimate for the whole site
