@@ -19,14 +19,25 @@ pub fn Interval.new(estimate: Estimate, overlap: Overlap) -> Interval {
 }
 
 fn missed_interval(overlap: Overlap) -> Interval {
-  if overlap.alone.count(alone => alone > 0) >= 2 {
-    return log_normal(overlap.alone, overlap.twice)
-  }
+  // A sum in floating point depends on its order, so the auditors' own order mustn't reach it.
+  counts = overlap.alone.sorted()
+  if counts.count(alone => alone > 0) >= 2 { return log_normal(counts, overlap.twice) }
 
   // The estimate and its variance are both 0 here, which would claim certainty. So the top of the
   // range is taken as if the auditor with the most lone finds had one more, and one other had one.
-  most = overlap.alone.max() else panic("an overlap has at least two auditors")
+  most = counts[counts.size - 1]
   Interval { low: 0, high: log_normal([most + 1, 1], overlap.twice).high }
+}
+
+// Listing the auditors in another order moves neither end of the range.
+pub proof fn order_changes_nothing(estimate: Estimate, overlap: Overlap, other: Overlap) {
+  require is_permutation(other.alone, overlap.alone), other.twice == overlap.twice
+
+  claim if Interval(estimate, overlap) returns first and Interval(estimate, other) returns second {
+    first == second
+  }
+
+  permutation_sorted(other.alone.sorted(), overlap.alone.sorted(), (a, b) => a < b)
 }
 
 // Chao's log-normal interval around `estimators.unequal_skill`, rounded outward. The variance comes
