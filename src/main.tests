@@ -689,3 +689,15 @@ test "no figure or verdict depends on the order of the checked file or of --audi
     expect conclusions_in(run_shuffled(edit rng, world, options)) == first
   })
 }
+
+test "Turkish capitals make neither a second defect nor a second auditor" with scenarios {
+  findings = "Ann,/,başlık-yok,\nAnn,/,BAŞLIK-YOK,\nAnn,/,içerik,\nIŞIK,/,İÇERİK,\nCy,/,menü,\n"
+  with_tool(() => {
+    expect run_brief("Ann,/\nAnn,/a\nIşık,/\nCy,/\n", findings, "--auditor Ann --auditor IŞIK")
+      == one_line(
+        "Defects found: 3. Likely remaining: 0. Estimated total: 3. What remains on the 1 page left "
+          + "out isn't estimated. The total is only a minimum. {thin} Another review may be worthwhile."
+      )
+    expect run_on("Işık,/\nIŞIK,/\n", "") == refusal(1, "a comparison needs at least two auditors")
+  })
+}
