@@ -173,3 +173,58 @@ test "a row isn't a header just because some of its cells are columns' names" {
   expect read_audit("auditor,page,role\nAnn,page,auditor\nAuditor,/,page\n", header)
     == audit_of(["Ann page", "Auditor /"], [])
 }
+
+// The word in capitals and in small letters, as they're written in Turkish and elsewhere, and with
+// its accents both joined to their letters and apart from them.
+fn recased(word: Str) -> List<Text> {
+  cased = [
+    unicode.upper(word),
+    unicode.lower(word),
+    unicode.upper(word.replace("i", "İ")),
+    unicode.lower(word.replace("I", "ı").replace("İ", "i")),
+  ]
+
+  cased.flat_map(spelling => [spelling, unicode.nfc(spelling), unicode.nfd(spelling)])
+}
+
+test "no letter's case makes a second auditor, defect or category" {
+  accent = each("", "\u{301}", "\u{307}", "\u{323}")
+  for code in 0..0x20000 {
+    letter = Char.of(u32(code)) else continue
+    if not unicode.is_lower(letter) and not unicode.is_upper(letter) { continue }
+
+    word = "x{letter}{accent}x"
+    rows = ([word] + recased(word)).map(name => "{name},/,{name},{name}\n").join("")
+    file = "auditor,page,defect,category\n{rows}"
+    audit = read_audit(file, file)
+    expect audit.checked.keys() == [word]
+    expect audit.findings.all(finding => finding.defect == word and finding.category == word)
+  }
+}
+
+test "other accents, and spaces inside a name, still have to match" {
+  ids = [
+    "i",
+    "í",
+    "î",
+    "ï",
+    "į",
+    "iz",
+    "iż",
+    "is",
+    "iş",
+    "εικόνα",
+    "ΕΙΚΟΝΑ",
+    "a b",
+    "a  b",
+    "a\u{a0}b",
+  ]
+  expect read_audit(checked, header + ids.map(id => "Ann,/,{id}\n").join("")).defects().size
+    == ids.size
+}
+
+test "every kind of i is one letter, which sorts as i, even in a column's name" {
+  letter = each("I", "i", "İ", "ı")
+  expect name_key("hz") < name_key("{letter}a") < name_key("ib")
+  expect read_audit("aud{letter}tor,page\nAl{letter},/\nAli,/b\n", header).checked.size == 1
+}
