@@ -5,7 +5,8 @@ None.
 
 ## Rules that must always hold
 1. The estimated total is never below the number of distinct defects found.
-2. An auditor who reports a defect twice counts once, even under two ids that are declared duplicates.
+2. An auditor who reports a defect twice counts once, in capitals or not, and even under two ids that are
+   declared duplicates.
 3. Only pages that every compared auditor checked enter the estimate. With `--site`, each group of
    pages is a comparison of its own, so nobody is counted as missing a defect on a page that they
    didn't check.
@@ -31,7 +32,8 @@ None.
 - Auditors, defect ids, categories and column names ignore case and invisible characters, and the
   first spelling is shown. Pages have to match exactly. Spaces and invisible characters at either end
   of any cell, and blank rows, are ignored.
-- Names and categories sort ignoring case, with accented letters after z.
+- Names and categories sort ignoring case, with accented letters after z. I, i, İ and ı are one letter,
+  which sorts as i.
 - A row that isn't blank has to have as many cells as the header. Two columns with the same name are
   refused only if that column is read. A row whose required cells are all columns' names is refused,
   as a second header.

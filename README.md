@@ -61,6 +61,10 @@ columns are ignored.
 | `--checked` | `auditor`, `page` | each page that an auditor checked, even if they found nothing |
 | `--duplicates` (optional) | `defect`, `same_as` | each pair of reported ids that name one defect |
 
+Auditors, ids, categories and column names ignore case, but pages don't. So that Turkish capitals match,
+I, i, İ and ı count as one letter, and ids that differ only in those letters are one. Other accents still
+have to match, as in Greek, where `εικόνα` and `ΕΙΚΟΝΑ` are two ids. So do spaces inside a name.
+
 - `--auditor Ana --auditor Ben` compares only those auditors, which helps if another checked few pages.
 - `--worth 3` says that a review has to find 3 new defects to be worthwhile. The default is 1.
 - `--site` reports on the whole site, and not just the pages that all of the compared auditors checked.

@@ -50,7 +50,22 @@ fn reported_defect(row: Row, column: Str, defects: Spellings) -> Text {
 // Two names have the same key if they differ only in case, in spaces at either end, or in
 // characters that can't be seen, which often come along with pasted text.
 pub fn name_key(name: Str) -> Text {
-  unicode.name_key(unicode.split_where(name, unicode.is_default_ignorable).join(""))
+  with_one_i(unicode.name_key(unicode.split_where(name, unicode.is_default_ignorable).join("")))
+}
+
+const dot_above = "\u{307}"
+
+// Turkish pairs I with ı and İ with i, so all four have to be one letter. Unicode's key keeps ı,
+// and has İ as an i with a separate dot, which other accents may come before.
+fn with_one_i(take key: Text) -> Text {
+  if not key.contains("ı") and not key.contains(dot_above) { return key }
+
+  decomposed = unicode.nfd(key).replace("ı", "i")
+  letters = unicode.graphemes(decomposed).map(letter => {
+    if letter.starts_with("i") { letter.replace(dot_above, "") } else { "{letter}" }
+  })
+
+  unicode.nfc(letters.join(""))
 }
 
 fn trim(cell: Str) -> Str {

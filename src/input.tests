@@ -193,6 +193,9 @@ test "no letter's case makes a second auditor, defect or category" {
     letter = Char.of(u32(code)) else continue
     if not unicode.is_lower(letter) and not unicode.is_upper(letter) { continue }
 
+    // Greek's iota subscript becomes a letter in capitals, and takes a later accent from its vowel.
+    if not accent.is_empty() and unicode.nfd("{letter}").contains("\u{345}") { continue }
+
     word = "x{letter}{accent}x"
     rows = ([word] + recased(word)).map(name => "{name},/,{name},{name}\n").join("")
     file = "auditor,page,defect,category\n{rows}"
