@@ -701,3 +701,29 @@ test "Turkish capitals make neither a second defect nor a second auditor" with s
     expect run_on("Işık,/\nIŞIK,/\n", "") == refusal(1, "a comparison needs at least two auditors")
   })
 }
+
+test "a doubled space in a page's name shows in the warning and in where to look next"
+    with scenarios {
+  with_tool(() => {
+    printed = run_on(
+      checked_by("Ann Bob", "Home page"),
+      "Ann,Home  page,a\nBob,Home page,b\n",
+      "--site",
+    ).stdout
+    expect printed.contains(
+      `Ann has findings on "Home  page", but isn't listed as having checked it.`
+    )
+    expect printed.ends_with(
+      "  Send Ann (yield unknown) to: Home  page\n\n  Send someone new (yield unknown) to: Home page\n"
+    )
+  })
+}
+
+test "a direction mark inside a name is left out of sentences, as it is of tables" with scenarios {
+  with_tool(() => {
+    outcome = run_on("Dana\u{200f} Levi,/\nBob,/\nBob,/a\n", "Dana Levi,/a,x\n", "--site")
+    expect says(outcome, "Auditors compared Dana Levi, Bob ")
+    expect says(outcome, `Check the input Dana Levi has findings on "/a", but`)
+    expect says(outcome, "Where to look next Send Dana Levi (yield unknown) to: /a Send someone")
+  })
+}
