@@ -1,7 +1,10 @@
 // Checks the whole path from CSV text to the printed report.
 import random
-import ./helpers { names }
+import unicode
+import ./audit { Finding }
+import ./helpers { audit_of, names }
 import ./input
+import ./site_report
 
 // A small audit, in numbers. Defect d is in category d % 3.
 data World {
@@ -390,4 +393,75 @@ test "just those auditors who number from the same id are warned of, in order" (
   })
 
   expect paragraphs.filter(text => text.starts_with("several auditors")) == expected
+}
+
+// A name that may be longer than a line, with odd spaces and characters between its words.
+fn awkward_name(edit rng: random.Rng) -> Text {
+  gaps = [
+    " ",
+    " ",
+    " ",
+    " ",
+    "\u{a0}",
+    "\t",
+    "\n",
+    "\u{1b}",
+    "\u{200b}",
+    "\u{200f}",
+    "\u{61c}",
+    "\u{202e}",
+  ]
+  var name = "é"
+  for _ in 0..=rng.below(12) {
+    for _ in 0..=rng.below(3) { name.add(gaps[rng.below(gaps.size)]) }
+    name.add("x".repeat(1 + rng.below(12)))
+  }
+
+  name
+}
+
+// The section's sentences, with a space for each line break. No break may have a space beside it.
+fn unwrapped(printed: Str, title: Str) -> Text {
+  body = printed.cut_text("\n{title}\n").1 else panic("the section is missing")
+  var lines = List<Str>()
+  for line in body.lines() {
+    if line.is_empty() { continue }
+    text = line.strip_prefix("  ") else break
+    seen = unicode.trim_where(text, unicode.is_default_ignorable)
+    expect unicode.trim(seen) == seen
+    lines.push(text)
+  }
+
+  lines.join(" ")
+}
+
+test "every name in a sentence reads as it does in a table" (seed: u32) {
+  var rng = random.new(seed)
+  name = awkward_name(edit rng)
+
+  // It's the name of an auditor, a page, a defect and a category, and is in each kind of warning.
+  var audit = audit_of(["A /a", "B /a"], [])
+  audit.checked[name] = names("/b")
+  audit.findings = [
+    Finding { auditor: name, page: name, defect: name, category: name },
+    Finding { auditor: name, page: name, defect: name, category: "ü" },
+  ]
+
+  for number in 1..=3 {
+    id = "{name}{number}"
+    audit.findings.push(Finding { auditor: "A", page: "/a", defect: id, category: none })
+    audit.findings.push(Finding { auditor: "B", page: "/b", defect: id, category: none })
+  }
+
+  printed = site_report.write(audit, Set.of([name, "A", "B"]), 1)
+  shown = printed.lines()[1].trim_prefix("  Auditors compared").trim().trim_suffix(", A, B")
+  warned = unwrapped(printed, "Check the input")
+  expect warned.contains("{shown} has findings on \"{shown}\", but")
+  expect warned.contains("\"{shown}1\" counts as one defect")
+  expect warned.contains(
+    "\"{shown}\" was given several categories ({shown}, ü), and counts under {shown}."
+  )
+  expect warned.contains("number their findings from \"{shown}1\".")
+  expect unwrapped(printed, "Where to look next")
+    .contains("Send {shown} (yield unknown) to: {shown} ")
 }
