@@ -34,6 +34,9 @@ None.
   of any cell, and blank rows, are ignored.
 - Names and categories sort ignoring case, with accented letters after z. I, i, İ and ı are one letter,
   which sorts as i.
+- A name or a page reads the same in a warning or in "Where to look next" as in a table. Control characters
+  show as U+FFFD, and left-to-right and right-to-left marks are left out. A line may break at a single
+  space, but never inside a run of spaces.
 - A row that isn't blank has to have as many cells as the header. Two columns with the same name are
   refused only if that column is read. A row whose required cells are all columns' names is refused,
   as a second header.

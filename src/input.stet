@@ -68,9 +68,9 @@ fn with_one_i(take key: Text) -> Text {
   unicode.nfc(letters.join(""))
 }
 
-fn trim(cell: Str) -> Str {
-  unicode.trim_where(cell, char => char.is_space() or unicode.is_default_ignorable(char))
-}
+pub fn is_blank(char: Char) -> Bool { char.is_space() or unicode.is_default_ignorable(char) }
+
+fn trim(cell: Str) -> Str { unicode.trim_where(cell, is_blank) }
 
 // Gives names with the same key the spelling that came first. Pages don't go through this, since
 // case can matter in a URL.
