@@ -40,7 +40,8 @@ None.
 - A row that isn't blank has to have as many cells as the header. Two columns with the same name are
   refused only if that column is read. A row whose required cells are all columns' names is refused,
   as a second header.
-- Only `--auditor` may be given more than once.
+- `--auditor`, `--site` and `--brief` may be given more than once, and repeating either of the last two
+  changes nothing. Repeating any other option is refused.
 - A finding by an auditor who isn't in the checked file is refused, as is a duplicate with an id that
   nobody reported.
 - A finding doesn't imply that its page was checked. One on a page that its auditor didn't list gets

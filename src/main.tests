@@ -270,6 +270,14 @@ test "a file isn't dropped because its option was given twice" with scenarios {
   })
 }
 
+test "repeating --site or --brief changes nothing" with scenarios {
+  flag = each("--site", "--brief")
+  with_tool(() => {
+    once = run_on(two_auditors, ten_missed(), flag)
+    expect once.exit_code == 0 and run_on(two_auditors, ten_missed(), "{flag} {flag}") == once
+  })
+}
+
 test "advice to stop doesn't cover the pages that were left out" with scenarios {
   findings = List.filled_by(7, id => "Ann,/,{id}\nBob,/,{id}\n").join("")
   with_tool(() => {
