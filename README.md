@@ -125,7 +125,8 @@ apart from one sentence of `--brief`. The proofs hold for every run that doesn't
 and that at least two auditors are compared are checked at run time.
 
 That no figure or verdict depends on the order of the checked file or of `--auditor` is only tested, by
-running random audits in two orders, both with and without `--site`.
+running random audits in two orders, both with and without `--site`. One step of it is proved: the same
+counts of lone finds give the same range in any order.
 
 ### Without `--site`
 
@@ -160,9 +161,10 @@ Only tested:
 - The scope and overlap tables, the cautions and the warnings. That includes calling a total a minimum,
   and saying that advice to stop covers just the shared pages.
 - The advice when there's no total, and which reason is given for that, apart from the rule above.
-- The 95% range, apart from taking off the outside auditors' finds. On simulated sites with 100 equally
-  hard defects and two to five auditors, the totals average 97 to 103, and at least 9 ranges in 10 hold
-  the truth. That doesn't rule out a range that's far too wide.
+- The 95% range, apart from taking off the outside auditors' finds, and ignoring the auditors' order. On
+  drawn teams with the same lone finds and f2, the team's size doesn't move it. On simulated sites with 100
+  equally hard defects and two to five auditors, the totals average 97 to 103, and at least 9 ranges in 10
+  hold the truth. That doesn't rule out a range that's too wide.
 - Which category a defect is in, each category's counts and the size of its share, and that left-out
   pages and repeats don't move them. A second report can still fill in a category that its auditor had
   left blank.
