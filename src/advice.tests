@@ -1,4 +1,4 @@
-import ./helpers { overlap_of }
+import ./testing/audits { overlap_of }
 
 fn verdict_for(
   overlap: Overlap,

@@ -1,26 +1,27 @@
 // Checks the line against the printed report, on random audits. main.tests has the owner's cases.
 import random
-import ./worlds { random_world }
+import ./testing/printed { prose }
+import ./testing/worlds { random_world }
 
 // The word after this label, if the report has it.
-fn figure(prose: Str, label: Str) -> Int? {
-  rest = try prose.cut_text("{label} ").1
+fn figure(text: Str, label: Str) -> Int? {
+  rest = try text.cut_text("{label} ").1
   rest.cut(' ').0.trim_suffix(".").to_int() else panic("expected a number")
 }
 
 // The line, as someone would copy it out of the report by hand.
 fn copied_from(printed: Str) -> Text {
-  prose = printed.words().list().join(" ")
-  found = figure(prose, "Defects on all pages") else panic("every report has it")
+  text = prose(printed)
+  found = figure(text, "Defects on all pages") else panic("every report has it")
   var sentences: List<Text> = ["Defects found: {found}."]
-  if figure(prose, "Likely remaining") is some(remaining) {
-    total = figure(prose, "on pages left out, the total is")
-      else figure(prose, "Estimated total")
+  if figure(text, "Likely remaining") is some(remaining) {
+    total = figure(text, "on pages left out, the total is")
+      else figure(text, "Estimated total")
       else panic("a remainder comes with a total")
     expect total == found + remaining and total >= found
     sentences.push("Likely remaining: {remaining}. Estimated total: {total}.")
-    if figure(prose, "Pages they all checked") is some(shared) {
-      pages = figure(prose, "Pages they all checked {shared} of") else panic("it says of how many")
+    if figure(text, "Pages they all checked") is some(shared) {
+      pages = figure(text, "Pages they all checked {shared} of") else panic("it says of how many")
       left_out = (pages - shared).with_noun("page")
       if shared < pages {
         sentences.push("What remains on the {left_out} left out isn't estimated.")
@@ -38,13 +39,13 @@ fn copied_from(printed: Str) -> Text {
     ("Another review may be worthwhile", "Another review may be worthwhile."),
     (stop, stop),
   ] {
-    if prose.contains(phrase) { sentences.push(sentence) }
+    if text.contains(phrase) { sentences.push(sentence) }
   }
 
   // Whatever qualifies advice to stop comes between it and the yields.
-  limit = (prose.cut_text(stop).1 else "").cut_text("One more auditor").0.trim()
+  limit = (text.cut_text(stop).1 else "").cut_text("One more auditor").0.trim()
   if not limit.is_empty() { sentences.push(limit) }
-  if prose.contains("Check the input") { sentences.push("Check the input: see the full report.") }
+  if text.contains("Check the input") { sentences.push("Check the input: see the full report.") }
   sentences.join(" ") + "\n"
 }
 

@@ -1,4 +1,4 @@
-import ./helpers { audit_of, names }
+import ./testing/audits { audit_of, names }
 import ./sample { Sample }
 
 fn categories_of(findings: [Str]) -> List<Category> {

@@ -1,4 +1,4 @@
-import ./helpers { audit_of }
+import ./testing/audits { audit_of }
 
 fn ids_after_merging(pairs: [(Str, Str)]) -> Text {
   var audit = audit_of(["ann /"], ["ann / a", "ann / b", "ann / c", "ann / d"])

@@ -1,4 +1,4 @@
-import ./helpers { audit_of, names }
+import ./testing/audits { audit_of, names }
 
 fn estimate_of(checked: [Str], findings: [Str]) -> Estimate {
   audit = audit_of(checked, findings)

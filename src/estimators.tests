@@ -1,4 +1,4 @@
-import ./helpers { overlap_of }
+import ./testing/audits { overlap_of }
 
 test "two auditors get Chapman's estimate" (only_first: u8, only_second: u8, both: u8) {
   overlap = overlap_of([only_first, only_second], twice: both)

@@ -1,4 +1,4 @@
-import ./helpers { audit_of, names }
+import ./testing/audits { audit_of, names }
 
 // Each group as "AUDITOR...: PAGE...".
 fn groups_of(checked: [Str], compared: Str, findings: [Str] = []) -> List<Text> {

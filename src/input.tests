@@ -1,5 +1,5 @@
 import random
-import ./helpers { audit_of }
+import ./testing/audits { audit_of }
 
 const checked = "auditor,page\nAnn,/\nBob,/\n"
 const header = "auditor,page,defect\n"

@@ -1,7 +1,7 @@
 import random
 import ./audit { Audit, Finding }
 import ./estimators
-import ./helpers { names, overlap_of }
+import ./testing/audits { names, overlap_of }
 import ./sample { Sample }
 
 test "a range worked out by hand" {

@@ -1,33 +1,9 @@
 // These tests run the real main on a simulated machine.
 import random
 import server/scenarios { CommandResult, run_command, write_file }
-import ./worlds { World, random_world }
-
-const two_auditors = "Ann,/\nBob,/\n"
-const with_category = "auditor,page,defect,category"
-
-fn with_tool(scene: fn()) { scenarios.run(main, autostart: false, scene) }
-
-// Runs the command on these rows, below the usual headers.
-fn run_on(
-  checked: Str,
-  findings: Str,
-  options: Str = "",
-  columns: Str = "auditor,page,defect",
-) -> CommandResult {
-  write_file("checked.csv", "auditor,page\n{checked}")
-  write_file("findings.csv", "{columns}\n{findings}")
-  run_command("findings.csv --checked checked.csv {options}")
-}
-
-// Whether the command succeeded and printed this, however it was spaced or wrapped.
-fn says(outcome: CommandResult, phrase: Str) -> Bool {
-  outcome.exit_code == 0 and outcome.stdout.words().list().join(" ").contains(phrase)
-}
-
-fn refusal(exit_code: u8, message: Str) -> CommandResult {
-  CommandResult { exit_code, stderr: "undiscovered: {message}\n" }
-}
+import ./testing/audits { checked_by, found_by, two_auditors }
+import ./testing/command { one_line, refusal, run_brief, run_on, says, with_category, with_tool }
+import ./testing/worlds { World, random_world }
 
 test "without overlap, the report says why there's no total" with scenarios {
   (checked, findings, why) = each(
@@ -304,19 +280,8 @@ test "pages aren't said to be clear when an outside auditor found defects there"
   })
 }
 
-// Rows for this many defects in a category, each of them found by just these auditors.
-fn found_by(auditors: Str, count: Size, category: Str = "keys", page: Str = "/") -> Text {
-  var rows = ""
-  for number in 0..count {
-    id = "{category} {number} by {auditors}"
-    for auditor in auditors.words() { rows.add("{auditor},{page},{id},{category}\n") }
-  }
-
-  rows
-}
-
 test "a specialist's category doesn't get most of the remainder" with scenarios {
-  forms = found_by("Ann Bob", 5, "forms") + found_by("Ann", 20, "forms")
+  forms = found_by("Ann Bob", 5, category: "forms") + found_by("Ann", 20, category: "forms")
   keys = found_by("Ann Bob", 5) + found_by("Ann", 5) + found_by("Bob", 5)
   with_tool(() => {
     outcome = run_on(two_auditors, forms + keys, columns: with_category)
@@ -327,7 +292,10 @@ test "a specialist's category doesn't get most of the remainder" with scenarios 
 
 test "a category that only one auditor reported still gets a share" with scenarios {
   shared = found_by("Ann Bob", 2) + found_by("Bob Cy", 1) + found_by("Ann Bob Cy", 2)
-  lone = found_by("Ann", 4) + found_by("Bob", 3) + found_by("Cy", 2) + found_by("Cy", 6, "video")
+  lone = found_by("Ann", 4)
+    + found_by("Bob", 3)
+    + found_by("Cy", 2)
+    + found_by("Cy", 6, category: "video")
   with_tool(() => {
     outcome = run_on("{two_auditors}Cy,/\n", shared + lone, columns: with_category)
     expect says(outcome, "Likely remaining 17 (95% range: about 4 to 62) Estimated total 37 ")
@@ -465,16 +433,10 @@ const both_on_two_pages = "Ann,/\nAnn,/pay\nBob,/\nBob,/pay\n"
 const thin = "The overlap is thin, so these figures are rough and probably too low."
 const stop = "Another review is not worthwhile, unless it uses a different method."
 
-fn run_brief(checked: Str, findings: Str, options: Str = "") -> CommandResult {
-  run_on(checked, findings, "--brief {options}", with_category)
-}
-
-fn one_line(line: Str) -> CommandResult { CommandResult { exit_code: 0, stdout: "{line}\n" } }
-
 test "--brief gives the figures and the verdict, after duplicates are merged" with scenarios {
   findings = found_by("Ann Bob", 6)
     + found_by("Ann", 7)
-    + found_by("Bob", 6, "forms", "/pay")
+    + found_by("Bob", 6, "/pay", "forms")
     + "Ann,/pay,card,forms\nBob,/pay,card-label,forms\nAnn,/pay,card,forms\n"
   with_tool(() => {
     write_file("same.csv", "defect,same_as\ncard-label,card\n")
@@ -504,7 +466,7 @@ test "--brief cautions that the overlap is thin, and gives no reason for its ver
 }
 
 test "--brief offers no total without overlap" with scenarios {
-  findings = found_by("Ann", 2) + found_by("Bob", 1, "forms", "/pay")
+  findings = found_by("Ann", 2) + found_by("Bob", 1, "/pay", "forms")
   with_tool(() => {
     expect run_brief(both_on_two_pages, findings, each("", "--site"))
       == one_line("Defects found: 3. No total is offered. Another review may be worthwhile.")
@@ -530,9 +492,9 @@ test "--brief goes by --site and --worth" with scenarios {
   findings = found_by("Ann Bob", 9)
     + found_by("Ann", 2)
     + found_by("Bob", 3)
-    + found_by("Bob Cy", 8, "forms", "/pay")
-    + found_by("Bob", 3, "forms", "/pay")
-    + found_by("Cy", 3, "forms", "/pay")
+    + found_by("Bob Cy", 8, "/pay", "forms")
+    + found_by("Bob", 3, "/pay", "forms")
+    + found_by("Cy", 3, "/pay", "forms")
   with_tool(() => {
     expect run_brief("{two_auditors}Bob,/pay\nCy,/pay\n", findings, "--site --worth {worth}")
       == one_line("Defects found: 28. Likely remaining: 2. Estimated total: 30. {verdict}")
@@ -553,7 +515,7 @@ test "the total in one line takes in the defects on pages that were left out" wi
   findings = found_by("Ann Bob", 9)
     + found_by("Ann", 10)
     + found_by("Bob", 10)
-    + found_by("Ann", 50, "forms", "/b")
+    + found_by("Ann", 50, "/b", "forms")
   with_tool(() => {
     // The shared pages' total is only 39.
     expect run_brief("{two_auditors}Ann,/b\n", findings) == one_line(
@@ -574,7 +536,7 @@ test "advice to stop in one line doesn't cover the pages that were left out" wit
 }
 
 test "a total in one line is followed by the pages that it doesn't estimate" with scenarios {
-  findings = found_by("Ann Bob", 8) + found_by("Ann", 3) + found_by("Ann", 9, "forms", "/a")
+  findings = found_by("Ann Bob", 8) + found_by("Ann", 3) + found_by("Ann", 9, "/a", "forms")
   with_tool(() => {
     expect run_brief("{two_auditors}Ann,/a\nAnn,/b\n", findings) == one_line(
       "Defects found: 20. Likely remaining: 0. Estimated total: 20. What remains on the 2 pages left "
@@ -597,18 +559,13 @@ test "a page that's left out is mentioned even if nothing was found there" with 
 test "a total that's only a minimum is called one in one line too" with scenarios {
   // Cy checked a page alone, or found what the others are thought to have missed.
   (page, options) = each(("/b", "--site"), ("/", "--auditor Ann --auditor Bob"))
-  findings = found_by("Ann Bob", 2) + found_by("Cy", 1, "forms", page)
+  findings = found_by("Ann Bob", 2) + found_by("Cy", 1, page, "forms")
   with_tool(() => {
     expect run_brief("{two_auditors}Cy,{page}\n", findings, options) == one_line(
       "Defects found: 3. Likely remaining: 0. Estimated total: 3. The total is only a minimum. "
         + "{thin} Another review may be worthwhile."
     )
   })
-}
-
-// Rows that say that each of these auditors checked the page.
-fn checked_by(auditors: Str, page: Str = "/") -> Text {
-  auditors.words().map(auditor => "{auditor},{page}\n").join("")
 }
 
 test "a team that agrees has a range no wider than if two of them had a lone find" with scenarios {
@@ -640,7 +597,7 @@ test "the order of the auditors doesn't decide which group takes a shared defect
     (home + shop, "--auditor Cy --auditor Dee --auditor Ann --auditor Bob"),
   )
 
-  var findings = found_by("Ann Bob", 8) + found_by("Cy Dee", 8, "forms", "/shop")
+  var findings = found_by("Ann Bob", 8) + found_by("Cy Dee", 8, "/shop", "forms")
   for id in 0..12 {
     finder = if id < 6 { "Ann" } else { "Bob" }
     findings.add("Cy,/shop,m{id},menu\nDee,/shop,m{id},menu\n{finder},/,m{id},menu\n")

@@ -1,4 +1,4 @@
-import ./helpers { audit_of, names }
+import ./testing/audits { audit_of, names }
 
 fn sample_of(findings: [Str]) -> Sample {
   Sample(audit_of(["ann /", "bob /", "cy /"], findings), names("ann bob cy"))

@@ -2,9 +2,10 @@
 import random
 import unicode
 import ./audit { Finding }
-import ./helpers { audit_of, names }
 import ./input
 import ./site_report
+import ./testing/audits { audit_of, names }
+import ./testing/printed { prose }
 
 // A small audit, in numbers. Defect d is in category d % 3.
 data World {
@@ -133,7 +134,7 @@ fn figures(report: Str, label: Str, position: Int) -> List<Int> {
 }
 
 // The report's lines, each with single spaces between its words.
-fn rows_of(report: Str) -> List<Text> { report.lines().map(line => line.words().list().join(" ")) }
+fn rows_of(report: Str) -> List<Text> { report.lines().map(line => prose(line)) }
 
 fn check_overlap(report: Str, model: Model) {
   rows = rows_of(report)
@@ -171,26 +172,26 @@ fn check_estimate(report: Str, model: Model) {
   expect figures(report, "Chao Mh", 2) == [rounded((t - 1) * f1 * (f1 - 1), 2 * t * (f2 + 1))]
   expect figures(report, "Jackknife", 1) == [rounded((t - 1) * f1, t)]
 
-  prose = report.words().list().join(" ")
+  text = prose(report)
   elsewhere = (model.found_on_site - found).with_noun("defect")
   site_total = model.found_on_site + remaining
-  expect prose.contains(
+  expect text.contains(
     "With the {elsewhere} found only on pages left out, the total is {site_total}."
   ) == (model.found_on_site > found)
 
   by_others = model.found_by(0)
   is_minimum = by_others > 0 and remaining == 0
-  expect prose.contains("include {by_others.with_noun("defect")} that only auditors outside")
+  expect text.contains("include {by_others.with_noun("defect")} that only auditors outside")
     == (by_others > 0)
-  expect prose.contains("the total is only a minimum") == is_minimum
-  expect prose.contains("top of the range") == not is_minimum
-  expect prose.contains("95% range") == not is_minimum
+  expect text.contains("the total is only a minimum") == is_minimum
+  expect text.contains("top of the range") == not is_minimum
+  expect text.contains("95% range") == not is_minimum
 
   is_thin = model.defects.sum(defect => max(defect.finders.size - 1, 0)) < 7
-  expect prose.contains("The overlap is thin") == is_thin
-  expect prose.contains("Another review is worthwhile")
+  expect text.contains("The overlap is thin") == is_thin
+  expect text.contains("Another review is worthwhile")
     == (remaining > 0 and remaining * f1 >= t * remaining + f1)
-  if is_thin or is_minimum { expect not prose.contains("not worthwhile") }
+  if is_thin or is_minimum { expect not text.contains("not worthwhile") }
 }
 
 fn check_categories(report: Str, model: Model) {
@@ -248,14 +249,14 @@ test "the advice says no more than the findings support" {
       })
     }
 
-    prose = report_on(world).words().list().join(" ")
+    text = prose(report_on(world))
     pages = Set.of(world.checked.map(pair => pair.1) + world.findings.map(finding => finding.1))
     left_out = pages.count(page => not world.is_shared(page))
-    says_stop = prose.contains("not worthwhile")
+    says_stop = text.contains("not worthwhile")
     if says_stop { verdicts_to_stop.add(left_out > 0) }
-    expect prose.contains("The {left_out.with_noun("page")} left out may still need one.")
+    expect text.contains("The {left_out.with_noun("page")} left out may still need one.")
       == (says_stop and left_out > 0)
-    expect prose.contains("may be clear")
+    expect text.contains("may be clear")
       == (left_out < pages.size and model_of(world).defects.is_empty())
   }
 
@@ -388,9 +389,8 @@ test "just those auditors who number from the same id are warned of, in order" (
   checked = auditors.map(auditor => "{auditor},0\n").join("")
   audit = input.read_audit("auditor,page\n{checked}", "auditor,page,defect\n" + rows.join(""))
   report = write(audit, names("b a"), 1)
-  paragraphs = report.split_text("\n\n").map(block => {
-    input.name_key(block.trim_prefix("Check the input").words().list().join(" "))
-  })
+  paragraphs = report.split_text("\n\n")
+    .map(block => { input.name_key(prose(block.trim_prefix("Check the input"))) })
 
   expect paragraphs.filter(text => text.starts_with("several auditors")) == expected
 }

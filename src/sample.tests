@@ -1,4 +1,4 @@
-import ./helpers { audit_of, names }
+import ./testing/audits { audit_of, names }
 
 test "a defect that one auditor reports twice, or on two pages, has one finder" {
   audit = audit_of(["ann /a /b", "bob /a /b"], ["ann /a d1", "ann /a d1", "ann /b d1"])

@@ -6,7 +6,8 @@ import ./analysis { Analysis, Conclusions }
 import ./audit { Duplicate, Finding }
 import ./estimate { Estimate }
 import ./site_report
-import ./worlds { World, kinds, random_world }
+import ./testing/printed { prose }
+import ./testing/worlds { World, kinds, random_world }
 
 data ModelGroup {
   auditors: List<Text>,
@@ -214,9 +215,7 @@ fn review_words(world: World, groups: [ModelGroup]) -> List<Text> {
   words
 }
 
-fn prose(printed: Str) -> Text { printed.words().list().join(" ") }
-
-fn site_prose(world: World) -> Text {
+fn prose_for(world: World) -> Text {
   prose(site_report.write(world.audit, Set.of(world.compared), world.worth))
 }
 
@@ -227,7 +226,7 @@ test "the report on the whole site matches a slow model" {
   ]
   for _ in 0..600 {
     world = random_world(edit rng)
-    (printed, groups) = (site_prose(world), model_of(world))
+    (printed, groups) = (prose_for(world), model_of(world))
     estimated = groups.filter(group => group.figures is not none).sum(group => group.pages.size)
     expect printed.starts_with(
       "Scope Auditors compared {world.compared.join(", ")} "
@@ -277,5 +276,5 @@ test "a repeat on the same page changes nothing in the report on the whole site"
   world = random_world(edit rng)
   var repeated = copy world
   repeated.audit.findings += world.audit.findings.filter(_ => rng.chance(0.5))
-  expect site_prose(repeated) == site_prose(world)
+  expect prose_for(repeated) == prose_for(world)
 }

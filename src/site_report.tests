@@ -1,27 +1,13 @@
 // Checks the printed report on the whole site, beginning with the cases that its owner gave.
 import ./audit { Duplicate }
-import ./helpers { audit_of, names }
-
-// Findings for this many defects, each of them found by just these auditors.
-fn found_by(auditors: Str, count: Size, page: Str, category: Str = "keys") -> List<Text> {
-  var findings = List<Text>()
-  for number in 0..count {
-    id = "{page}-{category}-{number}-{auditors.replace(" ", "-")}"
-    for auditor in auditors.words() { findings.push("{auditor} {page} {id} {category}") }
-  }
-
-  findings
-}
-
-fn audit_with(checked: [Str], findings: [Text]) -> Audit {
-  audit_of(checked, findings.map(line => line[..]))
-}
+import ./testing/audits { audit_of, audit_with, found_by, names }
+import ./testing/printed { site_prose }
 
 test "auditors who split the pages in pairs" {
   checked = ["Ann / /news /pay", "Bob / /news /help", "Cy /help /pay"]
-  findings = found_by("Ann Bob", 4, "/")
-    + found_by("Ann", 4, "/")
-    + found_by("Bob", 3, "/")
+  findings = found_by("Ann Bob", 4)
+    + found_by("Ann", 4)
+    + found_by("Bob", 3)
     + found_by("Ann Bob", 3, "/news", "images")
     + found_by("Ann", 2, "/news", "images")
     + found_by("Bob", 2, "/news", "images")
@@ -81,12 +67,12 @@ test "auditors who split the pages in pairs" {
 
 test "pages that one auditor checked, or that have no overlap" {
   checked = ["Ann / /a /b", "Bob / /c /e", "Cy / /d /e"]
-  findings = found_by("Ann Bob Cy", 2, "/")
-    + found_by("Ann Bob", 2, "/")
-    + found_by("Bob Cy", 1, "/")
-    + found_by("Ann", 3, "/")
-    + found_by("Bob", 2, "/")
-    + found_by("Cy", 1, "/")
+  findings = found_by("Ann Bob Cy", 2)
+    + found_by("Ann Bob", 2)
+    + found_by("Bob Cy", 1)
+    + found_by("Ann", 3)
+    + found_by("Bob", 2)
+    + found_by("Cy", 1)
     + found_by("Ann", 3, "/a", "forms")
     + found_by("Bob", 1, "/c")
     + found_by("Bob", 1, "/e")
@@ -144,18 +130,12 @@ test "pages that one auditor checked, or that have no overlap" {
 
 test "a defect that was reported in two groups" {
   checked = ["Ann /pay /", "Bob /pay /", "Cy /"]
-  named: List<Text> = [
-    "Ann /pay footer text",
-    "Bob /pay footer text",
-    "Cy / pale-footer contrast",
-    "Ann /pay card keys",
-    "Bob /pay card forms",
-    "Ann /pay card keys",
-  ]
+  named = "Ann,/pay,footer,text\nBob,/pay,footer,text\nCy,/,pale-footer,contrast\n"
+    + "Ann,/pay,card,keys\nBob,/pay,card,forms\nAnn,/pay,card,keys\n"
   findings = named
-    + found_by("Ann Bob", 1, "/")
-    + found_by("Ann", 2, "/")
-    + found_by("Bob", 1, "/")
+    + found_by("Ann Bob", 1)
+    + found_by("Ann", 2)
+    + found_by("Bob", 1)
     + found_by("Ann", 2, "/pay", "forms")
     + found_by("Bob", 2, "/pay", "forms")
   var audit = audit_with(checked, findings)
@@ -206,8 +186,8 @@ test "a defect that was reported in two groups" {
 
 test "no overlap in any group" {
   checked = ["Ann /", "Bob / /pay", "Cy /pay"]
-  named: List<Text> = ["Ann / menu keys", "Bob /pay menu keys", "Cy /pay menu keys"]
-  findings = named + found_by("Bob", 1, "/") + found_by("Cy", 2, "/pay", "forms")
+  named = "Ann,/,menu,keys\nBob,/pay,menu,keys\nCy,/pay,menu,keys\n"
+  findings = named + found_by("Bob", 1) + found_by("Cy", 2, "/pay", "forms")
   expect write(audit_with(checked, findings), names("Ann Bob Cy"), 1) == """
     Scope
       Auditors compared       Ann, Bob, Cy
@@ -235,10 +215,10 @@ test "no overlap in any group" {
 
 test "auditors outside a group's comparison" {
   checked = ["Ann / /pay", "Bob / /pay /help", "Cy / /help", "Dee / /blog"]
-  findings = found_by("Ann Bob Cy", 2, "/")
-    + found_by("Ann", 1, "/")
-    + found_by("Bob", 1, "/")
-    + found_by("Dee", 2, "/")
+  findings = found_by("Ann Bob Cy", 2)
+    + found_by("Ann", 1)
+    + found_by("Bob", 1)
+    + found_by("Dee", 2)
     + found_by("Dee", 1, "/blog", "text")
     + found_by("Ann Bob", 1, "/pay", "forms")
     + found_by("Ann", 3, "/pay", "forms")
@@ -300,9 +280,9 @@ test "auditors outside a group's comparison" {
 
 test "a site that needs no more reviews" {
   checked = ["Ann /", "Bob / /pay", "Cy /pay"]
-  findings = found_by("Ann Bob", 9, "/")
-    + found_by("Ann", 2, "/")
-    + found_by("Bob", 3, "/")
+  findings = found_by("Ann Bob", 9)
+    + found_by("Ann", 2)
+    + found_by("Bob", 3)
     + found_by("Bob Cy", 8, "/pay", "forms")
     + found_by("Bob", 3, "/pay", "forms")
     + found_by("Cy", 3, "/pay", "forms")
@@ -341,9 +321,9 @@ test "a site that needs no more reviews" {
 
 test "groups that would each stop, but together might pay for a review" {
   checked = ["Ann /", "Bob / /pay", "Cy /pay"]
-  findings = found_by("Ann Bob", 9, "/")
-    + found_by("Ann", 2, "/")
-    + found_by("Bob", 3, "/")
+  findings = found_by("Ann Bob", 9)
+    + found_by("Ann", 2)
+    + found_by("Bob", 3)
     + found_by("Bob Cy", 8, "/pay", "forms")
     + found_by("Bob", 3, "/pay", "forms")
     + found_by("Cy", 3, "/pay", "forms")
@@ -387,14 +367,14 @@ test "groups that would each stop, but together might pay for a review" {
 
 test "groups that would each stop, but together leave over a fifth" {
   checked = ["Ann / /pay", "Bob / /pay", "Cy / /pay", "Dee / /pay", "Eli /", "Fay /pay"]
-  findings = found_by("Ann Bob Cy Dee Eli", 1, "/")
-    + found_by("Ann Bob", 2, "/")
-    + found_by("Cy Dee", 2, "/")
-    + found_by("Bob", 1, "/")
-    + found_by("Cy", 1, "/")
-    + found_by("Dee", 1, "/")
-    + found_by("Eli", 1, "/")
-    + found_by("Ann", 2, "/")
+  findings = found_by("Ann Bob Cy Dee Eli", 1)
+    + found_by("Ann Bob", 2)
+    + found_by("Cy Dee", 2)
+    + found_by("Bob", 1)
+    + found_by("Cy", 1)
+    + found_by("Dee", 1)
+    + found_by("Eli", 1)
+    + found_by("Ann", 2)
     + found_by("Ann Bob Cy Dee Fay", 1, "/pay")
     + found_by("Ann Bob", 2, "/pay")
     + found_by("Cy Dee", 2, "/pay")
@@ -440,31 +420,18 @@ test "groups that would each stop, but together leave over a fifth" {
     """
 }
 
-// The report on all of the auditors, with single spaces between its words.
-fn prose(checked: [Str], findings: [Text], worth: Threshold = 1) -> Text {
-  audit = audit_with(checked, findings)
-  write(audit, Set.of(audit.checked.keys()), worth).words().list().join(" ")
-}
-
 test "only reports in a defect's own group dispute its category, in the order of the findings" {
-  findings: List<Text> = [
-    "Ann /b late keys",
-    "Ann /b late forms",
-    "Ann /b calm video",
-    "Ann / calm keys",
-    "Ann / early keys",
-    "Bob / early text",
-    "Ann /b early video",
-  ]
+  findings = "Ann,/b,late,keys\nAnn,/b,late,forms\nAnn,/b,calm,video\nAnn,/,calm,keys\n"
+    + "Ann,/,early,keys\nBob,/,early,text\nAnn,/b,early,video\n"
 
-  expect prose(["Ann / /b", "Bob /"], findings).contains(
+  expect site_prose(["Ann / /b", "Bob /"], findings).contains(
     `Check the input "late" was given several categories (keys, forms), and counts under keys. `
       + `"early" was given several categories (keys, text), and counts under keys. Groups of`
   )
 }
 
 test "the other warnings take in reports that don't count" {
-  report = prose(["Ann /", "Bob /"], ["Ann / d1", "Bob /stray d1"])
+  report = site_prose(["Ann /", "Bob /"], "Ann,/,d1,\nBob,/stray,d1,\n")
   expect report.contains(`Bob has findings on "/stray", but`)
   expect report.contains(`"d1" counts as one defect, though its finders (Ann, Bob)`)
   expect report.contains("Pages with an estimate 0 of 2 Defects on all pages 1 ")
@@ -476,39 +443,39 @@ test "a category is only a guess if no group has an overlap in it" {
     + found_by("Bob Cy", 1, "/b", "forms")
     + found_by("Cy", 1, "/b", "Video")
     + found_by("Cy", 2, "/c", "")
-  expect prose(["Ann /", "Bob / /b", "Cy /b /c"], findings)
+  expect site_prose(["Ann /", "Bob / /b", "Cy /b /c"], findings)
     .contains("Remaining (no category) 2 0 (a guess: no overlap) forms 2 0 Video 2 0 Shares are")
 }
 
 test "one page without a full estimate prevents advice to stop, and makes the total a minimum" {
-  settled = found_by("Ann Bob", 7, "/")
+  settled = found_by("Ann Bob", 7)
   checked: List<Str> = ["Ann /", "Bob /", "Cy /"]
-  expect prose(checked, settled, 99).contains("is not worthwhile")
+  expect site_prose(checked, settled, 99).contains("is not worthwhile")
 
   // Its auditor was alone, nobody checked it, it seems clean, or an outsider found what was missed.
   (others, findings) = each(
-    (["Bob /", "Cy / /b"], List<Text>()),
+    (["Bob /", "Cy / /b"], ""),
     (["Bob /", "Cy /"], found_by("Cy", 1, "/b")),
-    (["Bob / /b", "Cy / /b"], List<Text>()),
+    (["Bob / /b", "Cy / /b"], ""),
     (["Bob / /b", "Cy / /b"], found_by("Bob Cy", 7, "/b") + found_by("Ann", 1, "/b")),
   )
 
-  report = prose(checked[..1] + others, settled + findings, 99)
+  report = site_prose(checked[..1] + others, settled + findings, 99)
   expect report.contains("Likely remaining 0 or more") and report.contains("only a minimum.")
   expect report.contains("Another review may be worthwhile. One more auditor")
 }
 
 test "one group's thin overlap prevents advice to stop" {
-  findings = found_by("Ann Bob", 7, "/") + found_by("Bob Cy", 6, "/b")
+  findings = found_by("Ann Bob", 7) + found_by("Bob Cy", 6, "/b")
   checked = ["Ann /", "Bob / /b", "Cy /b"]
-  expect prose(checked, findings, 99).contains("may be worthwhile")
-  expect prose(checked, findings + found_by("Cy Bob", 1, "/b"), each(99, Int.max_value()))
+  expect site_prose(checked, findings, 99).contains("may be worthwhile")
+  expect site_prose(checked, findings + found_by("Cy Bob", 1, "/b"), each(99, Int.max_value()))
     .contains("is not worthwhile")
 }
 
 test "no yield is given if every estimate is only a minimum" {
-  findings = found_by("Ann Bob", 1, "/") + found_by("Cy", 1, "/")
-  report = prose(["Ann /", "Bob /", "Cy /b"], findings)
+  findings = found_by("Ann Bob", 1) + found_by("Cy", 1)
+  report = site_prose(["Ann /", "Bob /", "Cy /b"], findings)
   expect report.contains("Estimated total 2 ") and not report.contains("One more auditor")
 }
 
@@ -525,7 +492,7 @@ test "yields per page are compared exactly, and a yield of 0.0 is left out" {
     + found_by("Dee", 3, "/e")
 
   // 1.3 over 2 pages beats 0.6 over 1, and 1.3 over 3 doesn't.
-  expect prose(["Ann /c /a /b /f", "Cy /c /d", "Bob /a /b /f /d /e /g", "Dee /e /g"], findings)
+  expect site_prose(["Ann /c /a /b /f", "Cy /c /d", "Bob /a /b /f /d /e /g", "Dee /e /g"], findings)
     .ends_with(
       "Where to look next Send Cy (about 1.3 new defects) to: /e, /g "
         + "Send Dee (about 0.6 new defects) to: /c Send Dee (about 1.3 new defects) to: /a, /b, /f"
@@ -533,7 +500,7 @@ test "yields per page are compared exactly, and a yield of 0.0 is left out" {
 }
 
 test "there's nowhere to look next if every yield is 0.0" {
-  report = prose(["Ann /", "Bob /"], found_by("Ann Bob", 1, "/"))
+  report = site_prose(["Ann /", "Bob /"], found_by("Ann Bob", 1))
   expect report.contains("may be worthwhile") and not report.contains("Where to look next")
 }
 

@@ -1,4 +1,4 @@
-import ./helpers { audit_of, names }
+import ./testing/audits { audit_of, names }
 
 const checked = ["ann /a /b", "bob /a /b"]
 

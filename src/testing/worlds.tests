@@ -1,7 +1,7 @@
 // Random audits in which the auditors split the pages, with the options to run them on.
 import random
-import ./advice { Threshold }
-import ./audit { Audit, Duplicate, Finding }
+import ../advice { Threshold }
+import ../audit { Audit, Duplicate, Finding }
 
 pub data World { audit: Audit, compared: List<Text>, worth: Threshold }
 

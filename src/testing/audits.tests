@@ -1,0 +1,57 @@
+// Short ways to write an audit in a test.
+import ../audit { Audit, Finding }
+import ../overlap { Overlap }
+
+pub fn names(words: Str) -> Set<Text> { Set.of(words.words().map(word => "{word}")) }
+
+// Each of `checked` is "AUDITOR PAGE...", and each of `findings` is "AUDITOR PAGE DEFECT
+// [CATEGORY]".
+pub fn audit_of(checked: [Str], findings: [Str]) -> Audit {
+  var audit = Audit { checked: Map(), findings: [] }
+  for line in checked {
+    (auditor, pages) = line.cut(' ')
+    audit.checked[auditor] = names(pages else "")
+  }
+
+  for line in findings {
+    words = line.words().list()
+    category = words.get(3)
+    audit.findings.push(Finding { auditor: words[0], page: words[1], defect: words[2], category })
+  }
+
+  audit
+}
+
+pub fn overlap_of(alone: [Size], twice: Size) -> Overlap {
+  Overlap { found: alone.sum() + twice, once: alone.sum(), twice, recaptures: twice, alone }
+}
+
+// The helpers below write rows of the checked file and the findings file, without their headers.
+
+pub const two_auditors = "Ann,/\nBob,/\n"
+
+// Rows that say that each of these auditors checked the page.
+pub fn checked_by(auditors: Str, page: Str = "/") -> Text {
+  auditors.words().map(auditor => "{auditor},{page}\n").join("")
+}
+
+// Rows for this many defects in a category, each of them found by just these auditors.
+pub fn found_by(auditors: Str, count: Size, page: Str = "/", category: Str = "keys") -> Text {
+  var rows = ""
+  for number in 0..count {
+    id = "{category} {number} on {page} by {auditors}"
+    for auditor in auditors.words() { rows.add("{auditor},{page},{id},{category}\n") }
+  }
+
+  rows
+}
+
+// Like `audit_of`, but the findings are rows, each with a cell for its category.
+pub fn audit_with(checked: [Str], rows: Str) -> Audit {
+  findings = rows.lines().map(row => {
+    [auditor, page, defect, category] = row.split(',').list() else panic("a row has four cells")
+    Finding { auditor, page, defect, category: if category.is_empty() { none } else { category } }
+  })
+
+  Audit { ..audit_of(checked, []), findings }
+}
