@@ -6,125 +6,9 @@ import ./input
 import ./site_report
 import ./testing/audits { audit_of, names }
 import ./testing/printed { prose }
-
-// A small audit, in numbers. Defect d is in category d % 3.
-data World {
-  auditor_count: Int,
-  compared_count: Int,              // The first this many auditors are compared.
-  checked: List<(Int, Int)>,        // Auditor and page.
-  findings: List<(Int, Int, Int)>,  // Auditor, page and defect.
-  duplicates: List<(Int, Int)>,
-}
-
-fn World.is_shared(self, page: Int) -> Bool {
-  @checked.count(((auditor, seen)) => seen == page and auditor < @compared_count) == @compared_count
-}
-
-const page_count = 4
-const defect_count = 24
-
-fn random_world(edit rng: random.Rng) -> World {
-  auditor_count = 2 + rng.below(3)
-  compared_count = 2 + rng.below(auditor_count - 1)
-  var world = World { auditor_count, compared_count, checked: [], findings: [], duplicates: [] }
-  for auditor in 0..auditor_count {
-    skipped = rng.below(2 * page_count)
-    for page in 0..page_count {
-      if page != skipped { world.checked.push((auditor, page)) }
-    }
-  }
-
-  for _ in 0..=rng.below(60) {
-    world.findings.push((rng.below(auditor_count), rng.below(page_count), rng.below(defect_count)))
-  }
-
-  ids = world.findings.map(finding => finding.2)
-  for _ in 0..rng.below(6) {
-    world.duplicates.push((ids[rng.below(ids.size)], ids[rng.below(ids.size)]))
-  }
-
-  world
-}
-
-fn report_on(world: World) -> Text {
-  checked = world.checked.map(((auditor, page)) => "{auditor},{page}\n")
-  findings = world.findings.map(((auditor, page, id)) => "{auditor},{page},{id},kind{id % 3}\n")
-  pairs = world.duplicates.map(((id, same_as)) => "{id},{same_as}\n")
-  audit = input.read_audit(
-    "auditor,page\n" + checked.join(""),
-    "auditor,page,defect,category\n" + findings.join(""),
-    "defect,same_as\n" + pairs.join(""),
-  )
-
-  write(audit, Set.of(List.filled_by(world.compared_count, auditor => "{auditor}")), 1)
-}
-
-// A slow model of the spec, which shares no code with the program.
-data Model {
-  auditors: List<Int>,         // The compared ones.
-  defects: List<ModelDefect>,  // Those on the shared pages.
-  found_on_site: Int,
-}
-
-data ModelDefect { finders: List<Int>, category: Int }
-
-fn model_of(world: World) -> Model {
-  var group = List.filled_by(defect_count, id => id)
-  for (id, same_as) in world.duplicates {
-    (from, to) = (group[id], group[same_as])
-    group = group.map(label => if label == from { to } else { label })
-  }
-
-  auditors = List.filled_by(world.compared_count, auditor => auditor)
-  usable = world.findings.filter(((_, page, _)) => {
-    auditors.all(auditor => world.checked.has((auditor, page)))
-  })
-
-  var defects = List<ModelDefect>()
-  for defect in 0..defect_count {
-    reports = usable.filter(finding => group[finding.2] == defect)
-    if reports.is_empty() { continue }
-    var votes = List.filled(3, 0)
-    for at, (auditor, _, id) in reports {
-      if reports[..at].all(earlier => earlier.0 != auditor) { votes[id % 3] += 1 }
-    }
-
-    defects.push(ModelDefect {
-      finders: auditors.filter(auditor => reports.any(finding => finding.0 == auditor)),
-      category: votes.find_where(count => votes.all(other => count >= other))
-        else panic("one is largest"),
-    })
-  }
-
-  Model {
-    auditors,
-    defects,
-    found_on_site: Set.of(world.findings.map(finding => group[finding.2])).size,
-  }
-}
-
-fn Model.found_by(self, count: Int) -> Int {
-  @defects.count(defect => defect.finders.size == count)
-}
-
-fn Model.has_overlap(self) -> Bool { @defects.any(defect => defect.finders.size >= 2) }
-
-// The pairs of lone finds that two different auditors made.
-fn Model.lone_pairs(self) -> Int {
-  lone = @defects.filter(defect => defect.finders.size == 1)
-  lone.sum(first => lone.count(second => first.finders[0] < second.finders[0]))
-}
-
-fn Model.missed(self) -> Int { rounded(@lone_pairs(), @found_by(2) + 1) }
-
-fn Model.weight(self) -> F64 {
-  F64(2 * @lone_pairs() + @found_by(1)) / F64(@found_by(2) + 1)
-}
-
-fn Model.remaining(self) -> Int { max(@missed() - @found_by(0), 0) }
-
-fn rounded(numerator: Int, denominator: Int) -> Int {
-  (F64(numerator) / F64(denominator)).round().to_int() else panic("it's finite")
+import ./testing/report_model { Model, model_of, rounded }
+import ./testing/small_audits {
+  SmallAudit, defect_count, page_count, random_small_audit, report_on,
 }
 
 // For each line of the report that starts with the label, its word at this position, as a number.
@@ -218,8 +102,8 @@ fn check_categories(report: Str, model: Model) {
 test "the printed figures match a slow model" {
   var rng = random.new(1), estimates = 0
   for _ in 0..800 {
-    world = random_world(edit rng)
-    (report, model) = (report_on(world), model_of(world))
+    small = random_small_audit(edit rng)
+    (report, model) = (report_on(small), model_of(small))
     check_overlap(report, model)
     if not model.has_overlap() {
       expect report.contains("No total is offered") and report.count("total") == 1
@@ -240,24 +124,24 @@ test "the printed figures match a slow model" {
 test "the advice says no more than the findings support" {
   var rng = random.new(2), verdicts_to_stop = Set<Bool>()
   for _ in 0..400 {
-    var world = random_world(edit rng)
+    var small = random_small_audit(edit rng)
 
     // Now and then the compared auditors agree on everything, so that a review wouldn't pay.
     if rng.chance(0.2) {
-      world.findings = world.findings.flat_map(((_, page, id)) => {
-        List.filled_by(world.compared_count, auditor => (auditor, page, id))
+      small.findings = small.findings.flat_map(((_, page, id)) => {
+        List.filled_by(small.compared_count, auditor => (auditor, page, id))
       })
     }
 
-    text = prose(report_on(world))
-    pages = Set.of(world.checked.map(pair => pair.1) + world.findings.map(finding => finding.1))
-    left_out = pages.count(page => not world.is_shared(page))
+    text = prose(report_on(small))
+    pages = Set.of(small.checked.map(pair => pair.1) + small.findings.map(finding => finding.1))
+    left_out = pages.count(page => not small.is_shared(page))
     says_stop = text.contains("not worthwhile")
     if says_stop { verdicts_to_stop.add(left_out > 0) }
     expect text.contains("The {left_out.with_noun("page")} left out may still need one.")
       == (says_stop and left_out > 0)
     expect text.contains("may be clear")
-      == (left_out < pages.size and model_of(world).defects.is_empty())
+      == (left_out < pages.size and model_of(small).defects.is_empty())
   }
 
   expect verdicts_to_stop.size == 2  // They came both with and without pages left out.
@@ -265,9 +149,9 @@ test "the advice says no more than the findings support" {
 
 test "repeating a finding changes nothing in the report" (seed: u32) {
   var rng = random.new(seed)
-  world = random_world(edit rng)
-  repeats = world.findings.filter(_ => rng.chance(0.5))
-  expect report_on(World { ..world, findings: world.findings + repeats }) == report_on(world)
+  small = random_small_audit(edit rng)
+  repeats = small.findings.filter(_ => rng.chance(0.5))
+  expect report_on(SmallAudit { ..small, findings: small.findings + repeats }) == report_on(small)
 }
 
 // The report from the overlap on, without the two paragraphs that are about the other pages.
@@ -290,19 +174,19 @@ test "a page that's left out doesn't change advice to stop reviewing the shared 
 
 fn check_left_out_page(seed: u32) {
   var rng = random.new(seed)
-  world = random_world(edit rng)
+  small = random_small_audit(edit rng)
 
   // Only auditor 0 checked this page. They come first, so that they'd win any tie that goes by
   // order.
   extra =
-    List.filled_by(20, _ => (rng.below(world.auditor_count), page_count, rng.below(defect_count)))
-  noisy = World {
-    ..world,
-    checked: world.checked + [(0, page_count)],
-    findings: extra + world.findings,
+    List.filled_by(20, _ => (rng.below(small.auditor_count), page_count, rng.below(defect_count)))
+  noisy = SmallAudit {
+    ..small,
+    checked: small.checked + [(0, page_count)],
+    findings: extra + small.findings,
   }
 
-  expect about_shared_pages(report_on(noisy)) == about_shared_pages(report_on(world))
+  expect about_shared_pages(report_on(noisy)) == about_shared_pages(report_on(small))
 }
 
 test "damaged findings are refused, or give a report that's safe for a terminal" {
@@ -322,18 +206,18 @@ test "damaged findings are refused, or give a report that's safe for a terminal"
 
 test "a repeat moves no figure, whatever id, page and category it's reported under" (seed: u32) {
   var rng = random.new(seed)
-  world = random_world(edit rng)
+  small = random_small_audit(edit rng)
 
   // Each repeat has a new id, and so any category, and is declared a duplicate of the first report.
-  var repeated = copy world
-  for at, (auditor, page, id) in world.findings {
-    if not world.is_shared(page) { continue }
+  var repeated = copy small
+  for at, (auditor, page, id) in small.findings {
+    if not small.is_shared(page) { continue }
     new_id = defect_count + at
     repeated.findings.push((auditor, rng.below(page_count), new_id))
     repeated.duplicates.push((new_id, id))
   }
 
-  expect about_shared_pages(report_on(repeated)) == about_shared_pages(report_on(world))
+  expect about_shared_pages(report_on(repeated)) == about_shared_pages(report_on(small))
 }
 
 // One auditor's ids, and their id for number 1 if they were made to number from 1.

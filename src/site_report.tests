@@ -1,7 +1,10 @@
 // Checks the printed report on the whole site, beginning with the cases that its owner gave.
+import random
 import ./audit { Duplicate }
 import ./testing/audits { audit_of, audit_with, found_by, names }
-import ./testing/printed { site_prose }
+import ./testing/printed { prose, site_prose }
+import ./testing/site_model { advice_words, estimate_words, model_of }
+import ./testing/worlds { random_world, site_report_on }
 
 test "auditors who split the pages in pairs" {
   checked = ["Ann / /news /pay", "Bob / /news /help", "Cy /help /pay"]
@@ -509,4 +512,35 @@ test "a long list of pages is wrapped, and names are safe for a terminal" {
   report = write(audit_of(["A\u{1b}nn {pages}", "Bob /"], []), names("A\u{1b}nn Bob"), 1)
   expect report.lines().all(line => line.char_count() <= 78)
   expect report.count("/page") == 30 and not report.contains("\u{1b}")
+}
+
+test "the report on the whole site matches a slow model" {
+  var rng = random.new(1), seen = Map<Text, Int>()
+  outcomes = [
+    "No total", "minimum", "95%", "is worthwhile", "may be", "is not", "(nobody)", "or more",
+  ]
+  for _ in 0..600 {
+    world = random_world(edit rng)
+    (printed, groups) = (prose(site_report_on(world)), model_of(world))
+    estimated = groups.filter(group => group.figures is not none).sum(group => group.pages.size)
+    expect printed.starts_with(
+      "Scope Auditors compared {world.compared.join(", ")} "
+        + "Pages with an estimate {estimated} of {world.audit.pages().size} "
+        + "Defects on all pages {groups.sum(group => group.defects.size)} "
+    )
+
+    expected: List<Text> = [
+      "Checked by Pages Found Remaining",
+      groups.map(group => group.row()).join(" "),
+      "Estimate for the whole site {estimate_words(groups).join(" ")}",
+      "Advice Another review {advice_words(world, groups).join(" ")}",
+    ]
+
+    expect printed.cut_text("Groups of pages ").1 == expected.join(" ")
+    for outcome in outcomes {
+      if printed.contains(outcome) { seen.increment(outcome) }
+    }
+  }
+
+  expect outcomes.all(outcome => (seen.get(outcome) else 0) >= 20)
 }

@@ -2,6 +2,7 @@
 import random
 import ../advice { Threshold }
 import ../audit { Audit, Duplicate, Finding }
+import ../site_report
 
 pub data World { audit: Audit, compared: List<Text>, worth: Threshold }
 
@@ -45,4 +46,8 @@ pub fn random_world(edit rng: random.Rng) -> World {
   rng.shuffle(edit auditors)
   if auditors.size > 2 and not is_tidy and rng.chance(0.4) { _ = auditors.pop() }
   World { audit, compared: auditors, worth: 1 + rng.below(6) }
+}
+
+pub fn site_report_on(world: World) -> Text {
+  site_report.write(world.audit, Set.of(world.compared), world.worth)
 }
