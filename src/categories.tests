@@ -1,9 +1,9 @@
-import ./testing/audits { audit_of, names }
+import ./testing/audits { audit_of, set_of }
 import ./sample { Sample }
 
 fn categories_of(findings: [Str]) -> List<Category> {
   audit = audit_of(["ann / /b", "bob /", "cy /"], findings)
-  sample = Sample(audit, names("ann bob cy"))
+  sample = Sample(audit, set_of("ann bob cy"))
   tabulate(audit, sample.pages, sample.finders)
 }
 
@@ -11,7 +11,7 @@ fn category_of(findings: [Str]) -> Text { categories_of(findings)[0].name }
 
 // This many lone finds for each of the auditors.
 fn lone_finds(auditors: Str, count: Size) -> Map<Text, Size> {
-  Map.of(names(auditors).keys(), auditor => (auditor, count))
+  Map.of(set_of(auditors).keys(), auditor => (auditor, count))
 }
 
 test "each category's defects on the shared pages are counted" {

@@ -1,8 +1,8 @@
-import ./testing/audits { audit_of, names }
+import ./testing/audits { audit_of, set_of }
 
 fn estimate_of(checked: [Str], findings: [Str]) -> Estimate {
   audit = audit_of(checked, findings)
-  Estimate(audit, Sample(audit, names("ann bob")))
+  Estimate(audit, Sample(audit, set_of("ann bob")))
 }
 
 test "the total is what was found plus what remains" {

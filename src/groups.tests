@@ -1,8 +1,8 @@
-import ./testing/audits { audit_of, names }
+import ./testing/audits { audit_of, set_of }
 
 // Each group as "AUDITOR...: PAGE...".
 fn groups_of(checked: [Str], compared: Str, findings: [Str] = []) -> List<Text> {
-  Grouping(audit_of(checked, findings), names(compared)).groups.map(group => {
+  Grouping(audit_of(checked, findings), set_of(compared)).groups.map(group => {
     "{group.auditors.keys().join(" ")}: {group.pages.keys().join(" ")}"
   })
 }
@@ -30,7 +30,7 @@ test "pages keep the audit's order, and those that no compared auditor checked c
 test "a defect's reports count only in the first group where anyone reported it" {
   findings = ["ann /b d1", "bob /c d1", "bob /a d1", "ann /b d2", "bob /c d2", "bob /b d2"]
   audit = audit_of(["ann /a /b", "bob /a /c"], findings)
-  grouping = Grouping(audit, names("ann bob"))
+  grouping = Grouping(audit, set_of("ann bob"))
   reports = audit.findings
   expect grouping.split(grouping.counted(reports)) == [[reports[2]], [reports[3], reports[5]], []]
 }

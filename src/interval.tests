@@ -1,7 +1,7 @@
 import random
 import ./audit { Audit, Finding }
 import ./estimators
-import ./testing/audits { names, overlap_of }
+import ./testing/audits { set_of, overlap_of }
 import ./sample { Sample }
 
 test "a range worked out by hand" {
@@ -65,7 +65,7 @@ test "the top is never above what it would be after lone finds by the leader and
 fn simulated_audit(edit rng: random.Rng, defect_count: Int, skills: [F64]) -> Audit {
   var audit = Audit { checked: Map(), findings: [] }
   for auditor, skill in skills {
-    audit.checked["{auditor}"] = names("/")
+    audit.checked["{auditor}"] = set_of("/")
     for id in 0..defect_count {
       if rng.chance(skill) {
         audit.findings.push(Finding {

@@ -1,7 +1,7 @@
-import ./testing/audits { audit_of, names }
+import ./testing/audits { audit_of, set_of }
 
 fn sample_of(findings: [Str]) -> Sample {
-  Sample(audit_of(["ann /", "bob /", "cy /"], findings), names("ann bob cy"))
+  Sample(audit_of(["ann /", "bob /", "cy /"], findings), set_of("ann bob cy"))
 }
 
 test "defects are counted by how many found them, and by pair" {

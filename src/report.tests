@@ -4,7 +4,7 @@ import unicode
 import ./audit { Finding }
 import ./input
 import ./site_report
-import ./testing/audits { audit_of, names }
+import ./testing/audits { audit_of, set_of }
 import ./testing/printed { prose }
 import ./testing/report_model { Model, model_of, rounded }
 import ./testing/small_audits {
@@ -199,7 +199,7 @@ test "damaged findings are refused, or give a report that's safe for a terminal"
         continue
       }
 
-      expect write(audit, names("A B"), 1).bytes.all(shown => shown == '\n' or shown >= ' ')
+      expect write(audit, set_of("A B"), 1).bytes.all(shown => shown == '\n' or shown >= ' ')
     }
   }
 }
@@ -245,7 +245,7 @@ fn random_numbering(edit rng: random.Rng) -> (List<Text>, Text?) {
 }
 
 test "just those auditors who number from the same id are warned of, in order" (seed: u32) {
-  var rng = random.new(seed), auditors = names("a b c d e f g h").keys()
+  var rng = random.new(seed), auditors = set_of("a b c d e f g h").keys()
   rng.shuffle(edit auditors)
   var rows = List<Text>(), starts = List<(Text, Text)>()
   for auditor in auditors {
@@ -272,7 +272,7 @@ test "just those auditors who number from the same id are warned of, in order" (
   rng.shuffle(edit rows)
   checked = auditors.map(auditor => "{auditor},0\n").join("")
   audit = input.read_audit("auditor,page\n{checked}", "auditor,page,defect\n" + rows.join(""))
-  report = write(audit, names("b a"), 1)
+  report = write(audit, set_of("b a"), 1)
   paragraphs = report.split_text("\n\n")
     .map(block => { input.name_key(prose(block.trim_prefix("Check the input"))) })
 
@@ -325,7 +325,7 @@ test "every name in a sentence reads as it does in a table" (seed: u32) {
 
   // It's the name of an auditor, a page, a defect and a category, and is in each kind of warning.
   var audit = audit_of(["A /a", "B /a"], [])
-  audit.checked[name] = names("/b")
+  audit.checked[name] = set_of("/b")
   audit.findings = [
     Finding { auditor: name, page: name, defect: name, category: name },
     Finding { auditor: name, page: name, defect: name, category: "ü" },

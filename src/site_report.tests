@@ -1,7 +1,7 @@
 // Checks the printed report on the whole site, beginning with the cases that its owner gave.
 import random
 import ./audit { Duplicate }
-import ./testing/audits { audit_of, audit_with, found_by, names }
+import ./testing/audits { audit_of, audit_with, found_by, set_of }
 import ./testing/printed { prose, site_prose }
 import ./testing/site_model { advice_words, estimate_words, model_of }
 import ./testing/worlds { random_world, site_report_on }
@@ -21,7 +21,7 @@ test "auditors who split the pages in pairs" {
     + found_by("Bob", 1, "/help")
     + found_by("Cy", 2, "/help")
     + found_by("Cy", 1, "/help", "video")
-  expect write(audit_with(checked, findings), names("Ann Bob Cy"), 1) == """
+  expect write(audit_with(checked, findings), set_of("Ann Bob Cy"), 1) == """
     Scope
       Auditors compared       Ann, Bob, Cy
       Pages with an estimate  4 of 4
@@ -80,7 +80,7 @@ test "pages that one auditor checked, or that have no overlap" {
     + found_by("Bob", 1, "/c")
     + found_by("Bob", 1, "/e")
     + found_by("Cy", 2, "/e")
-  expect write(audit_with(checked, findings), names("Ann Bob Cy"), 1) == """
+  expect write(audit_with(checked, findings), set_of("Ann Bob Cy"), 1) == """
     Scope
       Auditors compared       Ann, Bob, Cy
       Pages with an estimate  1 of 6
@@ -143,7 +143,7 @@ test "a defect that was reported in two groups" {
     + found_by("Bob", 2, "/pay", "forms")
   var audit = audit_with(checked, findings)
   audit.duplicates = [Duplicate { defect: "pale-footer", same_as: "footer" }]
-  expect write(audit, names("Ann Bob Cy"), 1) == """
+  expect write(audit, set_of("Ann Bob Cy"), 1) == """
     Scope
       Auditors compared       Ann, Bob, Cy
       Pages with an estimate  2 of 2
@@ -191,7 +191,7 @@ test "no overlap in any group" {
   checked = ["Ann /", "Bob / /pay", "Cy /pay"]
   named = "Ann,/,menu,keys\nBob,/pay,menu,keys\nCy,/pay,menu,keys\n"
   findings = named + found_by("Bob", 1) + found_by("Cy", 2, "/pay", "forms")
-  expect write(audit_with(checked, findings), names("Ann Bob Cy"), 1) == """
+  expect write(audit_with(checked, findings), set_of("Ann Bob Cy"), 1) == """
     Scope
       Auditors compared       Ann, Bob, Cy
       Pages with an estimate  0 of 2
@@ -229,7 +229,7 @@ test "auditors outside a group's comparison" {
     + found_by("Cy", 1, "/pay", "forms")
     + found_by("Bob Cy", 2, "/help")
     + found_by("Bob", 1, "/help")
-  expect write(audit_with(checked, findings), names("Cy Bob Ann"), 1) == """
+  expect write(audit_with(checked, findings), set_of("Cy Bob Ann"), 1) == """
     Scope
       Auditors compared       Cy, Bob, Ann
       Pages with an estimate  3 of 4
@@ -289,7 +289,7 @@ test "a site that needs no more reviews" {
     + found_by("Bob Cy", 8, "/pay", "forms")
     + found_by("Bob", 3, "/pay", "forms")
     + found_by("Cy", 3, "/pay", "forms")
-  expect write(audit_with(checked, findings), names("Ann Bob Cy"), 4) == """
+  expect write(audit_with(checked, findings), set_of("Ann Bob Cy"), 4) == """
     Scope
       Auditors compared       Ann, Bob, Cy
       Pages with an estimate  2 of 2
@@ -330,7 +330,7 @@ test "groups that would each stop, but together might pay for a review" {
     + found_by("Bob Cy", 8, "/pay", "forms")
     + found_by("Bob", 3, "/pay", "forms")
     + found_by("Cy", 3, "/pay", "forms")
-  expect write(audit_with(checked, findings), names("Ann Bob Cy"), 3) == """
+  expect write(audit_with(checked, findings), set_of("Ann Bob Cy"), 3) == """
     Scope
       Auditors compared       Ann, Bob, Cy
       Pages with an estimate  2 of 2
@@ -386,7 +386,7 @@ test "groups that would each stop, but together leave over a fifth" {
     + found_by("Dee", 1, "/pay")
     + found_by("Fay", 1, "/pay")
     + found_by("Ann", 2, "/pay")
-  expect write(audit_with(checked, findings), names("Ann Bob Cy Dee Eli Fay"), 6) == """
+  expect write(audit_with(checked, findings), set_of("Ann Bob Cy Dee Eli Fay"), 6) == """
     Scope
       Auditors compared       Ann, Bob, Cy, Dee, Eli, Fay
       Pages with an estimate  2 of 2
@@ -509,7 +509,7 @@ test "there's nowhere to look next if every yield is 0.0" {
 
 test "a long list of pages is wrapped, and names are safe for a terminal" {
   pages = List.filled_by(30, number => "/page\u{1b}{number}").join(" ")
-  report = write(audit_of(["A\u{1b}nn {pages}", "Bob /"], []), names("A\u{1b}nn Bob"), 1)
+  report = write(audit_of(["A\u{1b}nn {pages}", "Bob /"], []), set_of("A\u{1b}nn Bob"), 1)
   expect report.lines().all(line => line.char_count() <= 78)
   expect report.count("/page") == 30 and not report.contains("\u{1b}")
 }

@@ -1,4 +1,4 @@
-import ./testing/audits { audit_of, names }
+import ./testing/audits { audit_of, set_of }
 
 const checked = ["ann /a /b", "bob /a /b"]
 
@@ -20,6 +20,6 @@ test "an id is suspect if several auditors use it, and no two on the same page" 
 
 test "a disputed category is named, with the outcome" {
   findings = ["ann /a d1 keys", "bob /a d1 forms", "ann /a d2 keys", "bob /a d2"]
-  expect disputed_categories(audit_of(checked, findings), names("/a"))
+  expect disputed_categories(audit_of(checked, findings), set_of("/a"))
     == [`"d1" was given several categories (keys, forms), and counts under forms.`]
 }

@@ -2,7 +2,8 @@
 import ../audit { Audit, Finding }
 import ../overlap { Overlap }
 
-pub fn names(words: Str) -> Set<Text> { Set.of(words.words().map(word => "{word}")) }
+// The auditors or pages that these words name.
+pub fn set_of(words: Str) -> Set<Text> { Set.of(words.words().map(word => "{word}")) }
 
 // Each of `checked` is "AUDITOR PAGE...", and each of `findings` is "AUDITOR PAGE DEFECT
 // [CATEGORY]".
@@ -10,7 +11,7 @@ pub fn audit_of(checked: [Str], findings: [Str]) -> Audit {
   var audit = Audit { checked: Map(), findings: [] }
   for line in checked {
     (auditor, pages) = line.cut(' ')
-    audit.checked[auditor] = names(pages else "")
+    audit.checked[auditor] = set_of(pages else "")
   }
 
   for line in findings {
