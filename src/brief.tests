@@ -1,6 +1,6 @@
 // Checks the line against the printed report, on random audits. main.tests has the owner's cases.
 import random
-import ./testing/printed { prose }
+import ./testing/printed { prose, stop, thin }
 import ./testing/worlds { random_world }
 
 // The word after this label, if the report has it.
@@ -29,8 +29,6 @@ fn copied_from(printed: Str) -> Text {
     }
   }
 
-  thin = "The overlap is thin, so these figures are rough and probably too low."
-  stop = "Another review is not worthwhile, unless it uses a different method."
   for (phrase, sentence) in [
     ("No total is offered", "No total is offered."),
     ("only a minimum", "The total is only a minimum."),

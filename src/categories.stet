@@ -2,7 +2,7 @@
 // separate estimates wouldn't add up to the overall one.
 import ./audit { Audit }
 import ./estimators { lone_pairs }
-import ./input { name_key }
+import ./names { name_key, sorted_by_name }
 
 const uncategorized = "(no category)"
 
@@ -33,7 +33,7 @@ pub fn votes(audit: Audit, pages: Set<Text>) -> Map<Text, Votes> {
   by_defect
 }
 
-// The category that the most auditors chose. A tie goes to the first in the alphabet.
+// The category that the most auditors chose. A tie goes to the name that sorts first.
 pub fn winner(choices: Votes) -> Text {
   var counts = Map<Text, Int>()
   for _, category in choices { counts.increment(category) }
@@ -41,7 +41,7 @@ pub fn winner(choices: Votes) -> Text {
     else panic("a defect is only listed once it has a vote")
 }
 
-// The categories of the defects on these pages, in alphabetical order. `finders` has the compared
+// The categories of the defects on these pages, sorted by name. `finders` has the compared
 // auditors who found each defect there.
 pub fn tabulate(audit: Audit, pages: Set<Text>, finders: Map<Text, Set<Text>>) -> List<Category> {
   // No defect is lost, or counted under two categories.
@@ -65,7 +65,7 @@ pub fn tabulate(audit: Audit, pages: Set<Text>, finders: Map<Text, Set<Text>>) -
     if finder_count >= 2 { category.has_overlap = true }
   }
 
-  by_name.values().sorted_by(category => name_key(category.name))
+  sorted_by_name(by_name.values(), category => category.name)
 }
 
 type Whole = Decimal(0)

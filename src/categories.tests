@@ -1,5 +1,5 @@
-import ./testing/audits { audit_of, set_of }
 import ./sample { Sample }
+import ./testing/audits { audit_of, set_of }
 
 fn categories_of(findings: [Str]) -> List<Category> {
   audit = audit_of(["ann / /b", "bob /", "cy /"], findings)
@@ -45,7 +45,7 @@ test "a report on a page that's left out doesn't move a defect to another catego
   expect category_of(["bob / d keys", "ann /b d forms"]) == "keys"
 }
 
-test "categories are in alphabetical order, whatever their case" {
+test "categories are sorted by name, whatever their case" {
   listed = categories_of(["ann / d1 Video", "ann / d2 forms", "ann / d3 Alerts"])
   expect listed.map(category => category.name).join(" ") == "Alerts forms Video"
 }

@@ -1,7 +1,7 @@
 // Splits a site into groups of pages that can each be compared fairly, and gives each defect to
 // one.
 import ./audit { Audit, Finding, is_page }
-import ./input { name_key }
+import ./names { sorted_by_name }
 
 // The pages that exactly these compared auditors checked.
 pub data Group { auditors: Set<Text>, pages: Set<Text> }
@@ -72,8 +72,15 @@ fn Group.new(auditors: [Text], pages: Set<Text>) -> Group {
 fn in_order(groups: [Group], compared: Set<Text>) -> List<Group> {
   claim is_permutation(result, groups), is_largest_first(result)
 
-  alphabetical = Set.of(compared.keys().sorted_by(auditor => name_key(auditor)))
-  groups.sorted_by(group => (-group.auditors.size, ranks(group.auditors, alphabetical).sorted()))
+  sorted_names = Set.of(sorted_by_name(compared.keys(), auditor => auditor))
+  groups.sorted_by(group => (-group.auditors.size, ranks(group.auditors, sorted_names)))
+}
+
+// Where these auditors come among the sorted names, lowest first.
+fn ranks(auditors: Set<Text>, sorted_names: Set<Text>) -> List<Int> {
+  auditors
+    .map(auditor => sorted_names.position(auditor) else panic("a group's auditors are compared"))
+    .sorted()
 }
 
 // For each page, the compared auditors who checked it. This goes through each auditor's pages,
@@ -111,10 +118,6 @@ fn pages_by_checkers(by_page: Map<Text, List<Text>>) -> Map<List<Text>, Set<Text
   var by_checkers = Map<List<Text>, Set<Text>>()
   for page, auditors in by_page { by_checkers.get_or_insert(auditors, Set()).add(page) }
   by_checkers
-}
-
-fn ranks(auditors: Set<Text>, compared: Set<Text>) -> List<Int> {
-  auditors.map(auditor => compared.position(auditor) else panic("a group's auditors are compared"))
 }
 
 fn page_positions(groups: [Group]) -> Map<Text, Size> {

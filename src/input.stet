@@ -2,6 +2,7 @@
 import csv
 import unicode
 import ./audit { Audit, Duplicate, Finding }
+import ./names { is_blank, name_key }
 
 pub type Source = checked | findings | duplicates
 pub data BadInput { source: Source, line: Int, message: Text }
@@ -47,33 +48,9 @@ fn reported_defect(row: Row, column: Str, defects: Spellings) -> Text {
   defects.find(id) else fail row.problem("nobody reported a defect \"{id}\"")
 }
 
-// Two names have the same key if they differ only in case, in spaces at either end, or in
-// characters that can't be seen, which often come along with pasted text.
-pub fn name_key(name: Str) -> Text {
-  with_one_i(unicode.name_key(unicode.split_where(name, unicode.is_default_ignorable).join("")))
-}
-
-const dot_above = "\u{307}"
-
-// Turkish pairs I with ı and İ with i, so all four have to be one letter. Unicode's key keeps ı,
-// and has İ as an i with a separate dot, which other accents may come before.
-fn with_one_i(take key: Text) -> Text {
-  if not key.contains("ı") and not key.contains(dot_above) { return key }
-
-  decomposed = unicode.nfd(key).replace("ı", "i")
-  letters = unicode.graphemes(decomposed).map(letter => {
-    if letter.starts_with("i") { letter.replace(dot_above, "") } else { "{letter}" }
-  })
-
-  unicode.nfc(letters.join(""))
-}
-
-pub fn is_blank(char: Char) -> Bool { char.is_space() or unicode.is_default_ignorable(char) }
-
 fn trim(cell: Str) -> Str { unicode.trim_where(cell, is_blank) }
 
-// Gives names with the same key the spelling that came first. Pages don't go through this, since
-// case can matter in a URL.
+// Gives names with the same key the spelling that came first.
 type Spellings { by_key: Map<Text, Text> = Map() }
 
 fn Spellings.add(edit self, name: Str) -> Text { @by_key.get_or_insert(name_key(name), name) }

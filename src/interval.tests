@@ -1,8 +1,8 @@
 import random
 import ./audit { Audit, Finding }
 import ./estimators
-import ./testing/audits { set_of, overlap_of }
 import ./sample { Sample }
+import ./testing/audits { overlap_of, set_of }
 
 test "a range worked out by hand" {
   // The estimate is 5.5, its variance 19.4, and so the factor is 3.97.

@@ -1,7 +1,7 @@
 // Lays out the report's text. Names come from input files, so control characters are replaced.
 import unicode
 import unicode/wrapping
-import ./input { is_blank }
+import ./names { is_blank }
 
 const paragraph_width = 76.0
 

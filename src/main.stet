@@ -6,6 +6,7 @@ import ./advice { Threshold }
 import ./audit { Audit }
 import ./brief
 import ./input
+import ./names { name_key }
 import ./report
 import ./site_report
 
@@ -47,7 +48,7 @@ fn read_audit(options: Options) -> Audit {
 }
 
 fn find_auditor(auditors: [Text], name: Str) -> Text {
-  auditors.first_where(auditor => input.name_key(auditor) == input.name_key(name))
+  auditors.first_where(auditor => name_key(auditor) == name_key(name))
     else fail Failure { exit_code: exit_cannot_start, message: "there's no auditor \"{name}\"" }
 }
 

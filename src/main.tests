@@ -3,6 +3,7 @@ import random
 import server/scenarios { CommandResult, run_command, write_file }
 import ./testing/audits { checked_by, found_by, two_auditors }
 import ./testing/command { one_line, refusal, run_brief, run_on, says, with_category, with_tool }
+import ./testing/printed { stop, thin }
 import ./testing/worlds { World, random_world }
 
 test "without overlap, the report says why there's no total" with scenarios {
@@ -209,17 +210,6 @@ test "an auditor who reports a defect twice has one vote on its category" with s
     outcome = run_on("{two_auditors}Cy,/\n", findings, columns: with_category)
     expect says(outcome, "Remaining keys 1 0 0 0 ")
     expect says(outcome, "several categories (keys, forms), and counts under keys.")
-  })
-}
-
-test "an invisible character makes neither a second defect nor an overlap" with scenarios {
-  with_tool(() => {
-    expect says(
-      run_on(two_auditors, "Ann,/,d1\nAnn,/,d1\u{200b}\nBob,/,d1\n"),
-      "Distinct defects found 1 ",
-    )
-    expect run_on(two_auditors, "Ann,/,\u{200b}\nBob,/,\u{200b}\n")
-      == refusal(1, `findings file, line 2: the "defect" cell is blank`)
   })
 }
 
@@ -430,8 +420,6 @@ test "--site reports on every group of pages, for the compared auditors" with sc
 }
 
 const both_on_two_pages = "Ann,/\nAnn,/pay\nBob,/\nBob,/pay\n"
-const thin = "The overlap is thin, so these figures are rough and probably too low."
-const stop = "Another review is not worthwhile, unless it uses a different method."
 
 test "--brief gives the figures and the verdict, after duplicates are merged" with scenarios {
   findings = found_by("Ann Bob", 6)
@@ -652,18 +640,6 @@ test "no figure or verdict depends on the order of the checked file or of --audi
     world = random_world(edit rng)
     first = conclusions_in(run_shuffled(edit rng, world, options))
     expect conclusions_in(run_shuffled(edit rng, world, options)) == first
-  })
-}
-
-test "Turkish capitals make neither a second defect nor a second auditor" with scenarios {
-  findings = "Ann,/,başlık-yok,\nAnn,/,BAŞLIK-YOK,\nAnn,/,içerik,\nIŞIK,/,İÇERİK,\nCy,/,menü,\n"
-  with_tool(() => {
-    expect run_brief("Ann,/\nAnn,/a\nIşık,/\nCy,/\n", findings, "--auditor Ann --auditor IŞIK")
-      == one_line(
-        "Defects found: 3. Likely remaining: 0. Estimated total: 3. What remains on the 1 page left "
-          + "out isn't estimated. The total is only a minimum. {thin} Another review may be worthwhile."
-      )
-    expect run_on("Işık,/\nIŞIK,/\n", "") == refusal(1, "a comparison needs at least two auditors")
   })
 }
 

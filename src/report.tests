@@ -3,6 +3,7 @@ import random
 import unicode
 import ./audit { Finding }
 import ./input
+import ./names { name_key }
 import ./site_report
 import ./testing/audits { audit_of, set_of }
 import ./testing/printed { prose }
@@ -274,7 +275,7 @@ test "just those auditors who number from the same id are warned of, in order" (
   audit = input.read_audit("auditor,page\n{checked}", "auditor,page,defect\n" + rows.join(""))
   report = write(audit, set_of("b a"), 1)
   paragraphs = report.split_text("\n\n")
-    .map(block => { input.name_key(prose(block.trim_prefix("Check the input"))) })
+    .map(block => { name_key(prose(block.trim_prefix("Check the input"))) })
 
   expect paragraphs.filter(text => text.starts_with("several auditors")) == expected
 }

@@ -1,7 +1,7 @@
 // Adds the groups' estimates up to one for the whole site.
 import ./comparison { CategoryShare, Comparison }
-import ./input { name_key }
 import ./interval { Interval }
+import ./names { sorted_by_name }
 
 pub data SiteEstimate {
   found: Size,       // Distinct defects that anyone found on any page.
@@ -43,7 +43,7 @@ pub fn add_up(comparisons: [Comparison]) -> SiteEstimate? {
 
 pub fn SiteEstimate.total(self) -> Int { @found + @remaining }
 
-// One entry for each category, in alphabetical order.
+// One entry for each category, sorted by name.
 fn by_category(shares: [CategoryShare]) -> List<CategoryShare> {
   var by_name = Map<Text, CategoryShare>()
   for share in shares {
@@ -53,7 +53,7 @@ fn by_category(shares: [CategoryShare]) -> List<CategoryShare> {
     if share.has_overlap { sum.has_overlap = true }
   }
 
-  by_name.values().sorted_by(category => name_key(category.name))
+  sorted_by_name(by_name.values(), category => category.name)
 }
 
 // The square root, rounded up, of the summed squares. Those can be too large for an Int, or to be

@@ -2,7 +2,7 @@
 import ./analysis { Analysis }
 import ./audit { Audit }
 import ./categories
-import ./input { name_key }
+import ./names { name_key }
 import ./site { Site }
 
 // The warnings for a report without --site.

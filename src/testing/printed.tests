@@ -11,3 +11,6 @@ pub fn site_prose(checked: [Str], findings: Str, worth: Threshold = 1) -> Text {
   audit = audit_with(checked, findings)
   prose(site_report.write(audit, Set.of(audit.checked.keys()), worth))
 }
+
+pub const thin = "The overlap is thin, so these figures are rough and probably too low."
+pub const stop = "Another review is not worthwhile, unless it uses a different method."
