@@ -1,5 +1,8 @@
 import random
-import ./testing/audits { audit_of }
+import server/scenarios
+import ./report
+import ./testing/audits { audit_of, set_of }
+import ./testing/command { refusal, run_on, with_tool }
 
 const checked = "auditor,page\nAnn,/\nBob,/\n"
 const header = "auditor,page,defect\n"
@@ -138,4 +141,26 @@ test "a second header is never read as data, in any file or any order of columns
 test "a row isn't a header just because some of its cells are columns' names" {
   expect read_audit("auditor,page,role\nAnn,page,auditor\nAuditor,/,page\n", header)
     == audit_of(["Ann page", "Auditor /"], [])
+}
+
+test "damaged findings are refused, or give a report that's safe for a terminal" {
+  intact = "auditor,page,defect,category\nA,/,d1,x\nB,/,d1,\"y\"\nA,/,d2,\nB,/b,d3,z\n"
+  for at in 0..intact.size {
+    for byte in ",;\"\n\r \u{0}\u{1b}A".bytes {
+      var damaged = copy intact.bytes
+      damaged[at] = byte
+      audit = read_audit("auditor,page\nA,/\nB,/\n", damaged.utf8_lossy()) catch _ { continue }
+
+      expect report.write(audit, set_of("A B"), 1).bytes.all(shown => shown == '\n' or shown >= ' ')
+    }
+  }
+}
+
+test "files that were joined with their headers don't gain an auditor or a defect" with scenarios {
+  joined = "Ann,/\nauditor,page\nBob,/\n"
+  findings = "Ann,/,d1\nauditor,page,defect\nBob,/,d1\n"
+  with_tool(() => {
+    expect run_on(joined, findings)
+      == refusal(1, "checked file, line 3: this row repeats the header")
+  })
 }

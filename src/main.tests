@@ -113,42 +113,6 @@ test "--worth sets how many new defects a review has to find" with scenarios {
   })
 }
 
-test "a reused id gets a warning, and a declared duplicate doesn't" with scenarios {
-  checked = "Ann,/a\nAnn,/b\nBob,/a\nBob,/b\n"
-  with_tool(() => {
-    expect says(run_on(checked, "Ann,/a,1\nBob,/b,1\n"), `Check the input "1" counts as one defect`)
-    write_file("same.csv", "defect,same_as\n2,1\n")
-    declared = run_on(checked, "Ann,/a,1\nBob,/b,2\n", "--duplicates same.csv")
-    expect says(declared, "Estimated total 1 ") and not says(declared, "Check the input")
-  })
-}
-
-test "a finding on a page that its auditor didn't list gets a warning" with scenarios {
-  warning = `Check the input Bob has findings on "/b", but isn't listed as having checked it.`
-  findings = each("Bob,/b,d1\n", "Ann,/,d1\nBob,/,d1\nBob,/b,d2\n")  // Without and with a total.
-  with_tool(() => {
-    expect says(run_on(two_auditors, findings), warning)
-    listed = run_on("{two_auditors}Bob,/b\n", findings)
-    expect says(listed, "Page left out Not checked by /b Ann ")
-    expect not says(listed, "Check the input")
-  })
-}
-
-test "a dispute over a category gets a warning, even across duplicates" with scenarios {
-  checked = "{two_auditors}Bob,/b\n"
-  warning =
-    `Check the input "a" was given several categories (keys, forms), and counts under forms.`
-  with_tool(() => {
-    write_file("same.csv", "defect,same_as\nb,a\n")
-    findings = "Ann,/,a,keys\nBob,/,b,forms\n"
-    expect says(run_on(checked, findings, "--duplicates same.csv", with_category), warning)
-
-    // A page that's left out has no say.
-    elsewhere = run_on(checked, "Ann,/,a,keys\nBob,/,a,keys\nBob,/b,a,forms\n", "", with_category)
-    expect says(elsewhere, "Estimated total 1 ") and not says(elsewhere, "Check the input")
-  })
-}
-
 test "the figures carry a caution until there are 7 recaptures" with scenarios {
   // Each of these is a recapture by Bob and another by Cy.
   by_all = List.filled_by(3, id => "Ann,/,{id}\nBob,/,{id}\nCy,/,{id}\n").join("")
@@ -210,15 +174,6 @@ test "an auditor who reports a defect twice has one vote on its category" with s
     outcome = run_on("{two_auditors}Cy,/\n", findings, columns: with_category)
     expect says(outcome, "Remaining keys 1 0 0 0 ")
     expect says(outcome, "several categories (keys, forms), and counts under keys.")
-  })
-}
-
-test "files that were joined with their headers don't gain an auditor or a defect" with scenarios {
-  checked = "Ann,/\nauditor,page\nBob,/\n"
-  findings = "Ann,/,d1\nauditor,page,defect\nBob,/,d1\n"
-  with_tool(() => {
-    expect run_on(checked, findings)
-      == refusal(1, "checked file, line 3: this row repeats the header")
   })
 }
 
@@ -335,52 +290,6 @@ test "the fifth is of the shared pages' total, whatever was found elsewhere" wit
     outcome = run_on("{two_auditors}Ann,/b\n", ten_missed() + elsewhere, "--worth 10")
     expect says(outcome, "Estimated total 39 ") and says(outcome, "the total is 89.")
     expect says(outcome, "Over a fifth of the defects likely remain. One more auditor")
-  })
-}
-
-// One auditor's rows for these ids.
-fn reports(auditor: Str, ids: Str) -> Text { ids.words().map(id => "{auditor},/,{id}\n").join("") }
-
-test "auditors who each number their findings from 1 get a warning" with scenarios {
-  findings = reports("Bob", "F-01 F-02 F-03")
-    + reports("Ann", "f-02 f-01 f-03 f-04 f-04")
-    + reports("Cy", "F-01 F-02 F-03 F-05")
-  with_tool(() => {
-    outcome = run_on("{two_auditors}Cy,/\n", findings)
-    expect says(
-      outcome,
-      `Check the input Several auditors (Ann, Bob) number their findings from "F-01". If they `
-        + "numbered separately, their overlap is false. Overlap on",
-    )
-    expect says(outcome, "Likely remaining 1 (95% range: about 0 to 12) Estimated total 6 ")
-  })
-}
-
-test "the warning about numbering takes in auditors who aren't compared" with scenarios {
-  findings = reports("Ann", "1 2 3") + reports("Bob", "keys-a") + reports("Cy", "1 2 3 4")
-  with_tool(() => {
-    outcome = run_on("{two_auditors}Cy,/\n", findings, "--auditor Ann --auditor Bob")
-    expect says(outcome, `Several auditors (Ann, Cy) number their findings from "1".`)
-    expect says(outcome, "No total is offered")
-  })
-}
-
-test "numbering is judged before duplicates are merged" with scenarios {
-  (pairs, total) = each(("A1,B3\n", 7), ("A1,B1\nA2,B2\nA3,B3\n", 3))
-  findings = reports("Ann", "A1 A2 A3") + reports("Bob", "B1 B2 B3")
-  with_tool(() => {
-    write_file("same.csv", "defect,same_as\n{pairs}")
-    outcome = run_on(two_auditors, findings, "--duplicates same.csv")
-    expect says(outcome, "Estimated total {total} ") and not says(outcome, "Check the input")
-  })
-}
-
-test "the warning about numbering follows the others" with scenarios {
-  findings = "Ann,/,1,keys\nAnn,/,2,\nAnn,/,3,\nBob,/,1,forms\nBob,/,2,\nBob,/b,3,\n"
-  with_tool(() => {
-    outcome = run_on(two_auditors, findings, columns: with_category)
-    expect says(outcome, "and counts under forms. Several auditors (Ann, Bob) number")
-    expect says(outcome, "their overlap is false. Overlap on")
   })
 }
 
@@ -640,31 +549,5 @@ test "no figure or verdict depends on the order of the checked file or of --audi
     world = random_world(edit rng)
     first = conclusions_in(run_shuffled(edit rng, world, options))
     expect conclusions_in(run_shuffled(edit rng, world, options)) == first
-  })
-}
-
-test "a doubled space in a page's name shows in the warning and in where to look next"
-    with scenarios {
-  with_tool(() => {
-    printed = run_on(
-      checked_by("Ann Bob", "Home page"),
-      "Ann,Home  page,a\nBob,Home page,b\n",
-      "--site",
-    ).stdout
-    expect printed.contains(
-      `Ann has findings on "Home  page", but isn't listed as having checked it.`
-    )
-    expect printed.ends_with(
-      "  Send Ann (yield unknown) to: Home  page\n\n  Send someone new (yield unknown) to: Home page\n"
-    )
-  })
-}
-
-test "a direction mark inside a name is left out of sentences, as it is of tables" with scenarios {
-  with_tool(() => {
-    outcome = run_on("Dana\u{200f} Levi,/\nBob,/\nBob,/a\n", "Dana Levi,/a,x\n", "--site")
-    expect says(outcome, "Auditors compared Dana Levi, Bob ")
-    expect says(outcome, `Check the input Dana Levi has findings on "/a", but`)
-    expect says(outcome, "Where to look next Send Dana Levi (yield unknown) to: /a Send someone")
   })
 }

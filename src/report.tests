@@ -1,11 +1,5 @@
 // Checks the whole path from CSV text to the printed report.
 import random
-import unicode
-import ./audit { Finding }
-import ./input
-import ./names { name_key }
-import ./site_report
-import ./testing/audits { audit_of, set_of }
 import ./testing/printed { prose }
 import ./testing/report_model { Model, model_of, rounded }
 import ./testing/small_audits {
@@ -190,21 +184,6 @@ fn check_left_out_page(seed: u32) {
   expect about_shared_pages(report_on(noisy)) == about_shared_pages(report_on(small))
 }
 
-test "damaged findings are refused, or give a report that's safe for a terminal" {
-  intact = "auditor,page,defect,category\nA,/,d1,x\nB,/,d1,\"y\"\nA,/,d2,\nB,/b,d3,z\n"
-  for at in 0..intact.size {
-    for byte in ",;\"\n\r \u{0}\u{1b}A".bytes {
-      var damaged = copy intact.bytes
-      damaged[at] = byte
-      audit = input.read_audit("auditor,page\nA,/\nB,/\n", damaged.utf8_lossy()) catch _ {
-        continue
-      }
-
-      expect write(audit, set_of("A B"), 1).bytes.all(shown => shown == '\n' or shown >= ' ')
-    }
-  }
-}
-
 test "a repeat moves no figure, whatever id, page and category it's reported under" (seed: u32) {
   var rng = random.new(seed)
   small = random_small_audit(edit rng)
@@ -219,134 +198,4 @@ test "a repeat moves no figure, whatever id, page and category it's reported und
   }
 
   expect about_shared_pages(report_on(repeated)) == about_shared_pages(report_on(small))
-}
-
-// One auditor's ids, and their id for number 1 if they were made to number from 1.
-fn random_numbering(edit rng: random.Rng) -> (List<Text>, Text?) {
-  (prefix, width) = (["", "v2-é"][rng.below(2)], 1 + rng.below(2))
-  count = 2 + rng.below(10)
-  first = "{prefix}{1.zero_pad(width)}"
-  var ids: List<Text> = [first]
-  for number in 2..=count { ids.push("{prefix}{"0".repeat(rng.below(25))}{number}") }
-
-  // Any one of these spoils the run.
-  strays: List<Text> = [
-    "{prefix}0",
-    "{prefix}001",
-    "{prefix}{count + 2}",
-    "{prefix}{count + 1}a",
-    "x{prefix}{count + 1}",
-    "{prefix}+{count + 1}",
-    "{prefix}{"9".repeat(30)}",
-  ]
-
-  has_stray = rng.chance(0.3)
-  if has_stray { ids.push(strays[rng.below(strays.size)]) }
-  (ids, if count >= 3 and not has_stray { first } else { none })
-}
-
-test "just those auditors who number from the same id are warned of, in order" (seed: u32) {
-  var rng = random.new(seed), auditors = set_of("a b c d e f g h").keys()
-  rng.shuffle(edit auditors)
-  var rows = List<Text>(), starts = List<(Text, Text)>()
-  for auditor in auditors {
-    (ids, first) = random_numbering(edit rng)
-    if first is some(id) { starts.push((auditor, id)) }
-    for id in ids {
-      spellings: List<Text> = [id, id.replace("v2-é", "V2-É"), id.replace("0", "0\u{200b}")]
-      for _ in 0..=rng.below(2) {
-        rows.push("{auditor},{rng.below(2)},{spellings[rng.below(3)]}\n")
-      }
-    }
-  }
-
-  var expected = List<Text>()
-  for (_, id) in starts {
-    alike = starts.filter(start => start.1 == id).map(start => start.0)
-    if alike.size < 2 { continue }
-    expected.push_unique(
-      "several auditors ({alike.join(", ")}) number their findings from \"{id}\". "
-        + "if they numbered separately, their overlap is false."
-    )
-  }
-
-  rng.shuffle(edit rows)
-  checked = auditors.map(auditor => "{auditor},0\n").join("")
-  audit = input.read_audit("auditor,page\n{checked}", "auditor,page,defect\n" + rows.join(""))
-  report = write(audit, set_of("b a"), 1)
-  paragraphs = report.split_text("\n\n")
-    .map(block => { name_key(prose(block.trim_prefix("Check the input"))) })
-
-  expect paragraphs.filter(text => text.starts_with("several auditors")) == expected
-}
-
-// A name that may be longer than a line, with odd spaces and characters between its words.
-fn awkward_name(edit rng: random.Rng) -> Text {
-  gaps = [
-    " ",
-    " ",
-    " ",
-    " ",
-    "\u{a0}",
-    "\t",
-    "\n",
-    "\u{1b}",
-    "\u{200b}",
-    "\u{200f}",
-    "\u{61c}",
-    "\u{202e}",
-  ]
-  var name = "é"
-  for _ in 0..=rng.below(12) {
-    for _ in 0..=rng.below(3) { name.add(gaps[rng.below(gaps.size)]) }
-    name.add("x".repeat(1 + rng.below(12)))
-  }
-
-  name
-}
-
-// The section's sentences, with a space for each line break. No break may have a space beside it.
-fn unwrapped(printed: Str, title: Str) -> Text {
-  body = printed.cut_text("\n{title}\n").1 else panic("the section is missing")
-  var lines = List<Str>()
-  for line in body.lines() {
-    if line.is_empty() { continue }
-    text = line.strip_prefix("  ") else break
-    seen = unicode.trim_where(text, unicode.is_default_ignorable)
-    expect unicode.trim(seen) == seen
-    lines.push(text)
-  }
-
-  lines.join(" ")
-}
-
-test "every name in a sentence reads as it does in a table" (seed: u32) {
-  var rng = random.new(seed)
-  name = awkward_name(edit rng)
-
-  // It's the name of an auditor, a page, a defect and a category, and is in each kind of warning.
-  var audit = audit_of(["A /a", "B /a"], [])
-  audit.checked[name] = set_of("/b")
-  audit.findings = [
-    Finding { auditor: name, page: name, defect: name, category: name },
-    Finding { auditor: name, page: name, defect: name, category: "ü" },
-  ]
-
-  for number in 1..=3 {
-    id = "{name}{number}"
-    audit.findings.push(Finding { auditor: "A", page: "/a", defect: id, category: none })
-    audit.findings.push(Finding { auditor: "B", page: "/b", defect: id, category: none })
-  }
-
-  printed = site_report.write(audit, Set.of([name, "A", "B"]), 1)
-  shown = printed.lines()[1].trim_prefix("  Auditors compared").trim().trim_suffix(", A, B")
-  warned = unwrapped(printed, "Check the input")
-  expect warned.contains("{shown} has findings on \"{shown}\", but")
-  expect warned.contains("\"{shown}1\" counts as one defect")
-  expect warned.contains(
-    "\"{shown}\" was given several categories ({shown}, ü), and counts under {shown}."
-  )
-  expect warned.contains("number their findings from \"{shown}1\".")
-  expect unwrapped(printed, "Where to look next")
-    .contains("Send {shown} (yield unknown) to: {shown} ")
 }

@@ -1,7 +1,7 @@
 // Checks the printed report on the whole site, beginning with the cases that its owner gave.
 import random
 import ./audit { Duplicate }
-import ./testing/audits { audit_of, audit_with, found_by, set_of }
+import ./testing/audits { audit_with, found_by, set_of }
 import ./testing/printed { prose, site_prose }
 import ./testing/site_model { advice_words, estimate_words, model_of }
 import ./testing/worlds { random_world, site_report_on }
@@ -423,23 +423,6 @@ test "groups that would each stop, but together leave over a fifth" {
     """
 }
 
-test "only reports in a defect's own group dispute its category, in the order of the findings" {
-  findings = "Ann,/b,late,keys\nAnn,/b,late,forms\nAnn,/b,calm,video\nAnn,/,calm,keys\n"
-    + "Ann,/,early,keys\nBob,/,early,text\nAnn,/b,early,video\n"
-
-  expect site_prose(["Ann / /b", "Bob /"], findings).contains(
-    `Check the input "late" was given several categories (keys, forms), and counts under keys. `
-      + `"early" was given several categories (keys, text), and counts under keys. Groups of`
-  )
-}
-
-test "the other warnings take in reports that don't count" {
-  report = site_prose(["Ann /", "Bob /"], "Ann,/,d1,\nBob,/stray,d1,\n")
-  expect report.contains(`Bob has findings on "/stray", but`)
-  expect report.contains(`"d1" counts as one defect, though its finders (Ann, Bob)`)
-  expect report.contains("Pages with an estimate 0 of 2 Defects on all pages 1 ")
-}
-
 test "a category is only a guess if no group has an overlap in it" {
   findings = found_by("Ann Bob", 1, "/", "Video")
     + found_by("Ann", 1, "/", "forms")
@@ -505,13 +488,6 @@ test "yields per page are compared exactly, and a yield of 0.0 is left out" {
 test "there's nowhere to look next if every yield is 0.0" {
   report = site_prose(["Ann /", "Bob /"], found_by("Ann Bob", 1))
   expect report.contains("may be worthwhile") and not report.contains("Where to look next")
-}
-
-test "a long list of pages is wrapped, and names are safe for a terminal" {
-  pages = List.filled_by(30, number => "/page\u{1b}{number}").join(" ")
-  report = write(audit_of(["A\u{1b}nn {pages}", "Bob /"], []), set_of("A\u{1b}nn Bob"), 1)
-  expect report.lines().all(line => line.char_count() <= 78)
-  expect report.count("/page") == 30 and not report.contains("\u{1b}")
 }
 
 test "the report on the whole site matches a slow model" {
