@@ -1,4 +1,6 @@
-import ./testing/audits { audit_of, set_of }
+import server/scenarios
+import ./testing/audits { audit_of, set_of, two_auditors }
+import ./testing/command { run_on, run_with_outsider, says, with_tool }
 
 fn estimate_of(checked: [Str], findings: [Str]) -> Estimate {
   audit = audit_of(checked, findings)
@@ -27,4 +29,50 @@ test "what an auditor outside the comparison found isn't remaining, and is in th
 
   overtaken = estimate_of(checked, findings + ["cy / c1", "cy / c2", "cy / c3"])
   expect overtaken.total() == 8 and overtaken.is_overtaken()
+}
+
+test "without overlap, the report says why there's no total" with scenarios {
+  (checked, findings, why) = each(
+    ("Ann,/a\nBob,/b\n", "Ann,/a,d1\nBob,/b,d1\n", "no page was checked by every"),
+    (two_auditors, "", "the compared auditors found nothing"),
+    (two_auditors, "Ann,/,d1\nAnn,/,d1\nBob,/,d2\n", "no two of the compared auditors"),
+  )
+
+  with_tool(() => {
+    outcome = run_on(checked, findings)
+    expect says(outcome, "No total is offered, because {why}")
+    expect outcome.stdout.count("total") == 1
+    expect says(outcome, "Another review may be worthwhile.")
+  })
+}
+
+test "pages aren't said to be clear when an outside auditor found defects there" with scenarios {
+  with_tool(() => {
+    outcome = run_on("{two_auditors}Cy,/\n", "Cy,/,d1\n", "--auditor Ann --auditor Bob")
+    expect not says(outcome, "may be clear")
+    expect says(outcome, "because only auditors outside the comparison found defects")
+  })
+}
+
+test "the remainder and its range come down by what an outside auditor found" with scenarios {
+  (new_defects, remaining) = each(
+    (0, "10 (95% range: about 3 to 31)"),
+    (2, "8 (95% range: about 1 to 29)"),
+    (9, "1 (95% range: about 0 to 22)"),
+    (10, "0 or more"),
+  )
+
+  with_tool(() => {
+    expect says(run_with_outsider(new_defects), "Likely remaining {remaining} Estimated total 39 ")
+  })
+}
+
+test "the report says what an outside auditor's finds did to the estimate" with scenarios {
+  with_tool(() => {
+    expect says(run_with_outsider(2), "The remainder has been lowered to match.")
+    expect says(
+      run_with_outsider(10),
+      "may be worthwhile. Compare all of the auditors to find out.",
+    )
+  })
 }

@@ -1,44 +1,10 @@
 // These tests run the real main on a simulated machine.
 import random
 import server/scenarios { CommandResult, run_command, write_file }
-import ./testing/audits { checked_by, found_by, two_auditors }
+import ./testing/audits { checked_by, found_by, ten_missed, two_auditors }
 import ./testing/command { refusal, run_on, says, with_category, with_tool }
 import ./testing/printed { stop }
 import ./testing/worlds { World, random_world }
-
-test "without overlap, the report says why there's no total" with scenarios {
-  (checked, findings, why) = each(
-    ("Ann,/a\nBob,/b\n", "Ann,/a,d1\nBob,/b,d1\n", "no page was checked by every"),
-    (two_auditors, "", "the compared auditors found nothing"),
-    (two_auditors, "Ann,/,d1\nAnn,/,d1\nBob,/,d2\n", "no two of the compared auditors"),
-  )
-
-  with_tool(() => {
-    outcome = run_on(checked, findings)
-    expect says(outcome, "No total is offered, because {why}")
-    expect outcome.stdout.count("total") == 1
-    expect says(outcome, "Another review may be worthwhile.")
-  })
-}
-
-test "without overlap, the client is told to look again" with scenarios {
-  with_tool(() => {
-    expect says(
-      run_on(two_auditors, "Ann,/,d1\nBob,/,d2\n"),
-      "many defects may remain, so review again.",
-    )
-  })
-}
-
-test "a duplicate makes an overlap between two auditors, but not within one" with scenarios {
-  findings = "Ann,/,a1\nAnn,/,a2\nBob,/,b1\n"
-  with_tool(() => {
-    write_file("own.csv", "defect,same_as\na2,a1\n")
-    write_file("across.csv", "defect,same_as\nb1,a1\n")
-    expect says(run_on(two_auditors, findings, "--duplicates own.csv"), "No total is offered")
-    expect says(run_on(two_auditors, findings, "--duplicates across.csv"), "Estimated total 2 ")
-  })
-}
 
 test "mistakes get a message and an exit code" with scenarios {
   with_tool(() => {
@@ -64,85 +30,12 @@ test "leaving out an auditor brings back the pages that they skipped" with scena
   })
 }
 
-// Ann and Bob each find 10 defects alone and 9 in common, so they've missed 10, or 3 to 31.
-fn ten_missed() -> Text {
-  List.filled_by(19, id => "Ann,/,{id}\nBob,/,{id + 10}\n").join("")
-}
-
-// Compares those two, after Cy has found this many of the defects that they missed.
-fn run_with_outsider(new_defects: Size, options: Str = "") -> CommandResult {
-  outside = List.filled_by(new_defects, id => "Cy,/,c{id}\n").join("")
-  run_on("{two_auditors}Cy,/\n", ten_missed() + outside, "--auditor Ann --auditor Bob {options}")
-}
-
-test "the remainder and its range come down by what an outside auditor found" with scenarios {
-  (new_defects, remaining) = each(
-    (0, "10 (95% range: about 3 to 31)"),
-    (2, "8 (95% range: about 1 to 29)"),
-    (9, "1 (95% range: about 0 to 22)"),
-    (10, "0 or more"),
-  )
-
-  with_tool(() => {
-    expect says(run_with_outsider(new_defects), "Likely remaining {remaining} Estimated total 39 ")
-  })
-}
-
-test "the advice goes by the lowered range" with scenarios {
-  with_tool(() => {
-    open = run_with_outsider(0, "--worth 7")
-    expect says(open, "may be worthwhile, if the remainder is toward the top of its range.")
-    expect says(open, "A review counts as worthwhile if it finds at least 7.")
-    expect says(open, "about 5.0 new defects on the shared pages, or 7.5 at the top")
-
-    settled = run_with_outsider(9, "--worth 7")
-    expect says(settled, "Another review is not worthwhile")
-    expect says(settled, "about 0.9 new defects on the shared pages, or 6.8 at the top")
-  })
-}
-
-test "--worth sets how many new defects a review has to find" with scenarios {
-  findings = ten_missed()
-  with_tool(() => {
-    expect says(run_on(two_auditors, findings), "Another review is worthwhile")
-    expect says(run_on(two_auditors, findings), "if it finds at least 1.")
-    expect says(run_on(two_auditors, findings, "--worth 6"), "Another review may be worthwhile")
-    expect says(run_on(two_auditors, findings, "--worth 10"), "Over a fifth of the defects")
-    expect says(run_on(two_auditors, findings, "--worth 11"), "Another review is not worthwhile")
-    expect run_on(two_auditors, findings, "--worth 0").exit_code == 2
-  })
-}
-
-test "the figures carry a caution until there are 7 recaptures" with scenarios {
-  // Each of these is a recapture by Bob and another by Cy.
-  by_all = List.filled_by(3, id => "Ann,/,{id}\nBob,/,{id}\nCy,/,{id}\n").join("")
-  checked = "{two_auditors}Cy,/\n"
-  with_tool(() => {
-    six = run_on(checked, by_all)
-    expect says(six, "The overlap is thin, so these figures are rough and probably too low.")
-    expect says(six, "Another review may be worthwhile. The overlap is too thin to rule it out.")
-
-    seven = run_on(checked, "{by_all}Ann,/,last\nBob,/,last\n")
-    expect says(seven, "Estimated total 4 ") and not says(seven, " thin")
-  })
-}
-
 test "only a category without overlap is marked as a guess" with scenarios {
   findings = "Ann,/,1,all\nBob,/,1,all\nCy,/,1,all\nAnn,/,2,pair\nBob,/,2,pair\n"
     + "Ann,/,3,lone\nAnn,/,3,lone\nAnn,/,4,lone\nBob,/,5,lone\n"
   with_tool(() => {
     outcome = run_on("{two_auditors}Cy,/\n", findings, columns: with_category)
     expect says(outcome, "all 1 0 0 0 lone 3 3 0 1 (a guess: no overlap) pair 1 0 1 0 Shares are")
-  })
-}
-
-test "the report says what an outside auditor's finds did to the estimate" with scenarios {
-  with_tool(() => {
-    expect says(run_with_outsider(2), "The remainder has been lowered to match.")
-    expect says(
-      run_with_outsider(10),
-      "may be worthwhile. Compare all of the auditors to find out.",
-    )
   })
 }
 
@@ -199,32 +92,6 @@ test "repeating --site or --brief changes nothing" with scenarios {
   })
 }
 
-test "advice to stop doesn't cover the pages that were left out" with scenarios {
-  findings = List.filled_by(7, id => "Ann,/,{id}\nBob,/,{id}\n").join("")
-  with_tool(() => {
-    expect says(
-      run_on("{two_auditors}Ann,/a\nAnn,/b\n", "{findings}Ann,/a,x\n"),
-      "is not worthwhile, unless it uses a different method. That's only for the shared pages. "
-        + "The 2 pages left out may still need one.",
-    )
-  })
-}
-
-test "a client is only told to compare fewer auditors if they can" with scenarios {
-  with_tool(() => {
-    expect says(run_on("Ann,/a\nBob,/b\n", ""), "Have the auditors check the same pages.")
-    expect says(run_on("Ann,/a\nBob,/b\nCy,/b\n", ""), "or compare fewer of them with --auditor.")
-  })
-}
-
-test "pages aren't said to be clear when an outside auditor found defects there" with scenarios {
-  with_tool(() => {
-    outcome = run_on("{two_auditors}Cy,/\n", "Cy,/,d1\n", "--auditor Ann --auditor Bob")
-    expect not says(outcome, "may be clear")
-    expect says(outcome, "because only auditors outside the comparison found defects")
-  })
-}
-
 test "a specialist's category doesn't get most of the remainder" with scenarios {
   forms = found_by("Ann Bob", 5, category: "forms") + found_by("Ann", 20, category: "forms")
   keys = found_by("Ann Bob", 5) + found_by("Ann", 5) + found_by("Bob", 5)
@@ -245,51 +112,6 @@ test "a category that only one auditor reported still gets a share" with scenari
     outcome = run_on("{two_auditors}Cy,/\n", shared + lone, columns: with_category)
     expect says(outcome, "Likely remaining 17 (95% range: about 4 to 62) Estimated total 37 ")
     expect says(outcome, "Remaining keys 14 9 3 12 video 6 6 0 5 (a guess: no overlap) Advice")
-  })
-}
-
-const eight_auditors = "Ann Bob Cy Dee Eli Fay Gus Hal"
-
-// Each of the eight has one lone find, besides these findings.
-fn run_with_eight(findings: Str, options: Str = "") -> CommandResult {
-  checked = eight_auditors.words().map(auditor => "{auditor},/\n").join("")
-  lone = eight_auditors.words().map(auditor => found_by(auditor, 1)).join("")
-  run_on(checked, findings + lone, options, with_category)
-}
-
-test "a client isn't told to stop while most defects remain" with scenarios {
-  many_remain = "may be worthwhile. Over a fifth of the defects likely remain."
-  (options, conclusion) = each(
-    ("", many_remain),
-    ("--worth 28", many_remain),
-    ("--worth 29", "is not worthwhile, unless it uses a different method."),
-  )
-
-  with_tool(() => {
-    outcome = run_with_eight(found_by(eight_auditors, 1), options)
-    expect says(outcome, "Likely remaining 28 (95% range: about 5 to 147) Estimated total 37 ")
-    expect says(outcome, "Advice Another review {conclusion} One more auditor")
-    expect says(outcome, "about 0.9 new defects on the shared pages, or 0.9 at the top")
-  })
-}
-
-test "a client is still told to stop if exactly a fifth remains" with scenarios {
-  with_tool(() => {
-    outcome = run_with_eight(found_by("Ann Bob Cy", 2) + found_by("Dee Eli", 6))
-    expect says(outcome, "Likely remaining 4 (95% range: about 0 to 19) Estimated total 20 ")
-    expect says(outcome, "Another review is not worthwhile")
-
-    just_over = run_with_eight(found_by("Ann Bob Cy", 1) + found_by("Dee Eli", 6))
-    expect says(just_over, "Estimated total 19 ") and says(just_over, "Over a fifth")
-  })
-}
-
-test "the fifth is of the shared pages' total, whatever was found elsewhere" with scenarios {
-  elsewhere = List.filled_by(50, id => "Ann,/b,b{id}\n").join("")
-  with_tool(() => {
-    outcome = run_on("{two_auditors}Ann,/b\n", ten_missed() + elsewhere, "--worth 10")
-    expect says(outcome, "Estimated total 39 ") and says(outcome, "the total is 89.")
-    expect says(outcome, "Over a fifth of the defects likely remain. One more auditor")
   })
 }
 

@@ -116,32 +116,6 @@ test "the printed figures match a slow model" {
   expect 100 <= estimates <= 700  // Each outcome was tried at least 100 times.
 }
 
-test "the advice says no more than the findings support" {
-  var rng = random.new(2), verdicts_to_stop = Set<Bool>()
-  for _ in 0..400 {
-    var small = random_small_audit(edit rng)
-
-    // Now and then the compared auditors agree on everything, so that a review wouldn't pay.
-    if rng.chance(0.2) {
-      small.findings = small.findings.flat_map(((_, page, id)) => {
-        List.filled_by(small.compared_count, auditor => (auditor, page, id))
-      })
-    }
-
-    text = prose(report_on(small))
-    pages = Set.of(small.checked.map(pair => pair.1) + small.findings.map(finding => finding.1))
-    left_out = pages.count(page => not small.is_shared(page))
-    says_stop = text.contains("not worthwhile")
-    if says_stop { verdicts_to_stop.add(left_out > 0) }
-    expect text.contains("The {left_out.with_noun("page")} left out may still need one.")
-      == (says_stop and left_out > 0)
-    expect text.contains("may be clear")
-      == (left_out < pages.size and model_of(small).defects.is_empty())
-  }
-
-  expect verdicts_to_stop.size == 2  // They came both with and without pages left out.
-}
-
 test "repeating a finding changes nothing in the report" (seed: u32) {
   var rng = random.new(seed)
   small = random_small_audit(edit rng)

@@ -56,3 +56,8 @@ pub fn audit_with(checked: [Str], rows: Str) -> Audit {
 
   Audit { ..audit_of(checked, []), findings }
 }
+
+// Ann and Bob each find 10 defects alone and 9 in common, so they've missed 10, or 3 to 31.
+pub fn ten_missed() -> Text {
+  List.filled_by(19, id => "Ann,/,{id}\nBob,/,{id + 10}\n").join("")
+}

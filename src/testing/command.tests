@@ -1,6 +1,7 @@
 // Runs the real command on a simulated machine. A test that uses this says `with scenarios`.
 import server/scenarios { CommandResult, run_command, write_file }
 import ../main
+import ./audits { ten_missed, two_auditors }
 import ./printed { prose }
 
 pub const with_category = "auditor,page,defect,category"
@@ -33,3 +34,10 @@ pub fn refusal(exit_code: u8, message: Str) -> CommandResult {
 }
 
 pub fn one_line(line: Str) -> CommandResult { CommandResult { exit_code: 0, stdout: "{line}\n" } }
+
+// Compares the two auditors of `ten_missed`, after Cy has found this many of the defects that they
+// missed.
+pub fn run_with_outsider(new_defects: Size, options: Str = "") -> CommandResult {
+  outside = List.filled_by(new_defects, id => "Cy,/,c{id}\n").join("")
+  run_on("{two_auditors}Cy,/\n", ten_missed() + outside, "--auditor Ann --auditor Bob {options}")
+}
