@@ -1,5 +1,8 @@
+import server/scenarios
 import ./sample { Sample }
-import ./testing/audits { audit_of, set_of }
+import ./testing/audits { audit_of, found_by, set_of, ten_missed, two_auditors }
+import ./testing/command { run_on, says, with_category, with_tool }
+import ./testing/printed { site_prose }
 
 fn categories_of(findings: [Str]) -> List<Category> {
   audit = audit_of(["ann / /b", "bob /", "cy /"], findings)
@@ -77,4 +80,76 @@ test "lone finds by one auditor weigh less than as many by several" (
 
   shares = share_remainder(100, categories_of(findings.map(line => line[..])))
   expect shares is [mixed, special] and mixed > special > 0
+}
+
+test "a specialist's category doesn't get most of the remainder" with scenarios {
+  forms = found_by("Ann Bob", 5, category: "forms") + found_by("Ann", 20, category: "forms")
+  keys = found_by("Ann Bob", 5) + found_by("Ann", 5) + found_by("Bob", 5)
+  with_tool(() => {
+    outcome = run_on(two_auditors, forms + keys, columns: with_category)
+    expect says(outcome, "Likely remaining 11 (95% range: about 3 to 36) Estimated total 51 ")
+    expect says(outcome, "Remaining forms 25 20 5 3 keys 15 10 5 8 Advice")
+  })
+}
+
+test "a category that only one auditor reported still gets a share" with scenarios {
+  shared = found_by("Ann Bob", 2) + found_by("Bob Cy", 1) + found_by("Ann Bob Cy", 2)
+  lone = found_by("Ann", 4)
+    + found_by("Bob", 3)
+    + found_by("Cy", 2)
+    + found_by("Cy", 6, category: "video")
+  with_tool(() => {
+    outcome = run_on("{two_auditors}Cy,/\n", shared + lone, columns: with_category)
+    expect says(outcome, "Likely remaining 17 (95% range: about 4 to 62) Estimated total 37 ")
+    expect says(outcome, "Remaining keys 14 9 3 12 video 6 6 0 5 (a guess: no overlap) Advice")
+  })
+}
+
+test "only a category without overlap is marked as a guess" with scenarios {
+  findings = "Ann,/,1,all\nBob,/,1,all\nCy,/,1,all\nAnn,/,2,pair\nBob,/,2,pair\n"
+    + "Ann,/,3,lone\nAnn,/,3,lone\nAnn,/,4,lone\nBob,/,5,lone\n"
+  with_tool(() => {
+    outcome = run_on("{two_auditors}Cy,/\n", findings, columns: with_category)
+    expect says(outcome, "all 1 0 0 0 lone 3 3 0 1 (a guess: no overlap) pair 1 0 1 0 Shares are")
+  })
+}
+
+test "the caution about a share of 0 comes only with one" with scenarios {
+  with_tool(() => {
+    expect says(
+      run_on(two_auditors, "Ann,/,d1\nBob,/,d1\n"),
+      "a 0 doesn't mean that a category is clear",
+    )
+    expect says(run_on(two_auditors, ten_missed()), "(no category) 29 20 9 10 Advice")
+  })
+}
+
+test "an auditor who reports a defect twice has one vote on its category" with scenarios {
+  findings = "Ann,/,d1,keys\nBob,/,d1,keys\nCy,/,d1,forms\nAnn,/,d1,forms\n"
+  with_tool(() => {
+    outcome = run_on("{two_auditors}Cy,/\n", findings, columns: with_category)
+    expect says(outcome, "Remaining keys 1 0 0 0 ")
+    expect says(outcome, "several categories (keys, forms), and counts under keys.")
+  })
+}
+
+test "a category's spelling on a page that's left out doesn't decide a tie" with scenarios {
+  // A tie for the one remaining defect, and then one for a defect's category.
+  tied = each("Ann,/,a,forms\nBob,/,b,frames\n", "Ann,/,a,forms\nBob,/,a,frames\nBob,/,b,frames\n")
+  spelling = each("forms", "FORMS", "f\u{200b}orms", "f\u{ad}orms")
+  findings = "Ann,/b,x,{spelling}\n{found_by("Ann Bob", 1)}{tied}"
+  with_tool(() => {
+    outcome = run_on("{two_auditors}Ann,/b\n", findings, columns: with_category)
+    expect says(outcome, " frames 1 1 0 0 ")
+  })
+}
+
+test "a category is only a guess if no group has an overlap in it" {
+  findings = found_by("Ann Bob", 1, "/", "Video")
+    + found_by("Ann", 1, "/", "forms")
+    + found_by("Bob Cy", 1, "/b", "forms")
+    + found_by("Cy", 1, "/b", "Video")
+    + found_by("Cy", 2, "/c", "")
+  expect site_prose(["Ann /", "Bob / /b", "Cy /b /c"], findings)
+    .contains("Remaining (no category) 2 0 (a guess: no overlap) forms 2 0 Video 2 0 Shares are")
 }

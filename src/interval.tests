@@ -1,8 +1,11 @@
 import random
+import server/scenarios
 import ./audit { Audit, Finding }
 import ./estimators
 import ./sample { Sample }
-import ./testing/audits { overlap_of, set_of }
+import ./testing/audits { checked_rows, found_by, overlap_of, set_of }
+import ./testing/command { run_on, says, with_category, with_tool }
+import ./testing/printed { stop }
 
 test "a range worked out by hand" {
   // The estimate is 5.5, its variance 19.4, and so the factor is 3.97.
@@ -96,4 +99,25 @@ test "on sites with 100 planted defects, totals average 97 to 103, and 9 in 10 r
 
   expect 97 * 300 <= sum_of_totals <= 103 * 300
   expect right_ranges >= 270
+}
+
+test "a team that agrees has a range no wider than if two of them had a lone find" with scenarios {
+  team = "Ann Bob Cy Dee Eli Fay"
+  lone = each("", found_by("Ann", 1) + found_by("Bob", 1))
+  with_tool(() => {
+    outcome = run_on(checked_rows(team), found_by(team, 20) + lone, columns: with_category)
+    expect says(outcome, "(95% range: about 0 to 12)")
+  })
+}
+
+test "the site's range and advice follow the top for one auditor's lone finds" with scenarios {
+  team = "Ann Bob Cy Dee"
+  findings = found_by(team, 6) + found_by("Ann Cy", 3) + found_by("Bob Dee", 2) + found_by("Dee", 3)
+  with_tool(() => {
+    outcome = run_on(checked_rows(team), findings, "--site --worth 2", with_category)
+    expect says(outcome, "Remaining Ann, Bob, Cy, Dee 1 14 0 (about 0 to 7) Estimate")
+    expect says(outcome, "Likely remaining 0 (95% range: about 0 to 7) Estimated total 14 ")
+    expect says(outcome, "Advice {stop} One more auditor like these should find about 0.0 new")
+    expect says(outcome, "or 0.6 at the top of their ranges.")
+  })
 }

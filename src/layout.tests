@@ -2,7 +2,7 @@ import random
 import server/scenarios
 import ./audit { Finding }
 import ./site_report
-import ./testing/audits { audit_of, checked_by, set_of }
+import ./testing/audits { audit_of, checked_rows, set_of }
 import ./testing/command { run_on, says, with_tool }
 
 test "a long list of pages is wrapped, and names are safe for a terminal" {
@@ -17,7 +17,7 @@ test "a doubled space in a page's name shows in the warning and in where to look
     with scenarios {
   with_tool(() => {
     printed = run_on(
-      checked_by("Ann Bob", "Home page"),
+      checked_rows("Ann Bob", "Home page"),
       "Ann,Home  page,a\nBob,Home page,b\n",
       "--site",
     ).stdout

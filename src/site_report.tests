@@ -423,16 +423,6 @@ test "groups that would each stop, but together leave over a fifth" {
     """
 }
 
-test "a category is only a guess if no group has an overlap in it" {
-  findings = found_by("Ann Bob", 1, "/", "Video")
-    + found_by("Ann", 1, "/", "forms")
-    + found_by("Bob Cy", 1, "/b", "forms")
-    + found_by("Cy", 1, "/b", "Video")
-    + found_by("Cy", 2, "/c", "")
-  expect site_prose(["Ann /", "Bob / /b", "Cy /b /c"], findings)
-    .contains("Remaining (no category) 2 0 (a guess: no overlap) forms 2 0 Video 2 0 Shares are")
-}
-
 test "one page without a full estimate prevents advice to stop, and makes the total a minimum" {
   settled = found_by("Ann Bob", 7)
   checked: List<Str> = ["Ann /", "Bob /", "Cy /"]

@@ -32,7 +32,7 @@ pub fn overlap_of(alone: [Size], twice: Size) -> Overlap {
 pub const two_auditors = "Ann,/\nBob,/\n"
 
 // Rows that say that each of these auditors checked the page.
-pub fn checked_by(auditors: Str, page: Str = "/") -> Text {
+pub fn checked_rows(auditors: Str, page: Str = "/") -> Text {
   auditors.words().map(auditor => "{auditor},{page}\n").join("")
 }
 
