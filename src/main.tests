@@ -1,4 +1,5 @@
-// These tests run the real main on a simulated machine.
+// Checks the command line and the exit codes. Any other rule is tested beside the module that has
+// it, even if its test runs the command.
 import server/scenarios { run_command, write_file }
 import ./testing/audits { ten_missed, two_auditors }
 import ./testing/command { refusal, run_on, says, with_tool }
@@ -27,18 +28,6 @@ test "leaving out an auditor brings back the pages that they skipped" with scena
   })
 }
 
-test "the scope names the compared auditors, and each page that's left out" with scenarios {
-  checked = "{two_auditors}Ann,/clean\nCy,/\n"
-  with_tool(() => {
-    outcome = run_on(checked, "Bob,/stray,d1\n", "--auditor Ann --auditor Bob")
-    expect says(
-      outcome,
-      "Auditors compared Ann, Bob Pages they all checked 1 of 3 (the shared pages)",
-    )
-    expect says(outcome, "Not checked by /clean Bob /stray Ann, Bob Check the input")
-  })
-}
-
 test "a file isn't dropped because its option was given twice" with scenarios {
   (options, name) = each(
     ("--duplicates same.csv --duplicates none.csv", "--duplicates"),
@@ -58,16 +47,6 @@ test "repeating --site or --brief changes nothing" with scenarios {
   with_tool(() => {
     once = run_on(two_auditors, ten_missed(), flag)
     expect once.exit_code == 0 and run_on(two_auditors, ten_missed(), "{flag} {flag}") == once
-  })
-}
-
-test "the report says that its figures can run low" with scenarios {
-  with_tool(() => {
-    expect says(
-      run_on(two_auditors, "Ann,/,d1\nBob,/,d1\n"),
-      "Estimated total 1 These figures run low if some defects are much harder to find than "
-        + "others. The overlap is thin",
-    )
   })
 }
 

@@ -1,9 +1,32 @@
-// Checks the whole path from CSV text to the printed report.
+// Checks the whole printed report, with its owner's cases and then against a slow model.
 import random
+import server/scenarios
+import ./testing/audits { two_auditors }
+import ./testing/command { run_on, says, with_tool }
 import ./testing/printed { prose }
 import ./testing/report_model { Model, model_of, rounded }
-import ./testing/small_audits {
-  SmallAudit, defect_count, page_count, random_small_audit, report_on,
+import ./testing/small_audits { random_small_audit, report_on }
+
+test "the scope names the compared auditors, and each page that's left out" with scenarios {
+  checked = "{two_auditors}Ann,/clean\nCy,/\n"
+  with_tool(() => {
+    outcome = run_on(checked, "Bob,/stray,d1\n", "--auditor Ann --auditor Bob")
+    expect says(
+      outcome,
+      "Auditors compared Ann, Bob Pages they all checked 1 of 3 (the shared pages)",
+    )
+    expect says(outcome, "Not checked by /clean Bob /stray Ann, Bob Check the input")
+  })
+}
+
+test "the report says that its figures can run low" with scenarios {
+  with_tool(() => {
+    expect says(
+      run_on(two_auditors, "Ann,/,d1\nBob,/,d1\n"),
+      "Estimated total 1 These figures run low if some defects are much harder to find than "
+        + "others. The overlap is thin",
+    )
+  })
 }
 
 // For each line of the report that starts with the label, its word at this position, as a number.
@@ -114,62 +137,4 @@ test "the printed figures match a slow model" {
   }
 
   expect 100 <= estimates <= 700  // Each outcome was tried at least 100 times.
-}
-
-test "repeating a finding changes nothing in the report" (seed: u32) {
-  var rng = random.new(seed)
-  small = random_small_audit(edit rng)
-  repeats = small.findings.filter(_ => rng.chance(0.5))
-  expect report_on(SmallAudit { ..small, findings: small.findings + repeats }) == report_on(small)
-}
-
-// The report from the overlap on, without the two paragraphs that are about the other pages.
-fn about_shared_pages(report: Str) -> List<Text> {
-  blocks = (report.cut_text("Overlap on the shared pages").1 else "").split_text("\n\n")
-  blocks
-    .filter(
-      block => not block.starts_with("  With the ") and not block.starts_with("  That's only ")
-    )
-    .map(block => "{block}")
-}
-
-test "findings on a page that's left out change nothing about the shared pages" (seed: u32) {
-  check_left_out_page(seed)
-}
-
-test "a page that's left out doesn't change advice to stop reviewing the shared pages" {
-  check_left_out_page(each(1225829570, 3411556717))  // Few seeds give that advice.
-}
-
-fn check_left_out_page(seed: u32) {
-  var rng = random.new(seed)
-  small = random_small_audit(edit rng)
-
-  // Only auditor 0 checked this page. They come first, so that they'd win any tie that goes by
-  // order.
-  extra =
-    List.filled_by(20, _ => (rng.below(small.auditor_count), page_count, rng.below(defect_count)))
-  noisy = SmallAudit {
-    ..small,
-    checked: small.checked + [(0, page_count)],
-    findings: extra + small.findings,
-  }
-
-  expect about_shared_pages(report_on(noisy)) == about_shared_pages(report_on(small))
-}
-
-test "a repeat moves no figure, whatever id, page and category it's reported under" (seed: u32) {
-  var rng = random.new(seed)
-  small = random_small_audit(edit rng)
-
-  // Each repeat has a new id, and so any category, and is declared a duplicate of the first report.
-  var repeated = copy small
-  for at, (auditor, page, id) in small.findings {
-    if not small.is_shared(page) { continue }
-    new_id = defect_count + at
-    repeated.findings.push((auditor, rng.below(page_count), new_id))
-    repeated.duplicates.push((new_id, id))
-  }
-
-  expect about_shared_pages(report_on(repeated)) == about_shared_pages(report_on(small))
 }

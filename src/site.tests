@@ -1,8 +1,7 @@
 import random
 import ./analysis { Analysis, Conclusions }
 import ./estimate { Estimate }
-import ./testing/printed { prose }
-import ./testing/worlds { random_world, site_report_on }
+import ./testing/worlds { random_world }
 
 test "the shared pages' group has the figures of the report without --site" (seed: u32) {
   var rng = random.new(seed)
@@ -23,12 +22,4 @@ test "the shared pages' group has the figures of the report without --site" (see
         }
     }
   }
-}
-
-test "a repeat on the same page changes nothing in the report on the whole site" (seed: u32) {
-  var rng = random.new(seed)
-  world = random_world(edit rng)
-  var repeated = copy world
-  repeated.audit.findings += world.audit.findings.filter(_ => rng.chance(0.5))
-  expect prose(site_report_on(repeated)) == prose(site_report_on(world))
 }

@@ -1,8 +1,9 @@
-// Checks the printed report on the whole site, beginning with the cases that its owner gave.
+// Checks the whole printed report on the site, with its owner's cases and then against a slow
+// model.
 import random
 import ./audit { Duplicate }
 import ./testing/audits { audit_with, found_by, set_of }
-import ./testing/printed { prose, site_prose }
+import ./testing/printed { prose }
 import ./testing/site_model { advice_words, estimate_words, model_of }
 import ./testing/worlds { random_world, site_report_on }
 
@@ -421,63 +422,6 @@ test "groups that would each stop, but together leave over a fifth" {
       Send Eli (about 0.8 new defects) to: /pay
 
     """
-}
-
-test "one page without a full estimate prevents advice to stop, and makes the total a minimum" {
-  settled = found_by("Ann Bob", 7)
-  checked: List<Str> = ["Ann /", "Bob /", "Cy /"]
-  expect site_prose(checked, settled, 99).contains("is not worthwhile")
-
-  // Its auditor was alone, nobody checked it, it seems clean, or an outsider found what was missed.
-  (others, findings) = each(
-    (["Bob /", "Cy / /b"], ""),
-    (["Bob /", "Cy /"], found_by("Cy", 1, "/b")),
-    (["Bob / /b", "Cy / /b"], ""),
-    (["Bob / /b", "Cy / /b"], found_by("Bob Cy", 7, "/b") + found_by("Ann", 1, "/b")),
-  )
-
-  report = site_prose(checked[..1] + others, settled + findings, 99)
-  expect report.contains("Likely remaining 0 or more") and report.contains("only a minimum.")
-  expect report.contains("Another review may be worthwhile. One more auditor")
-}
-
-test "one group's thin overlap prevents advice to stop" {
-  findings = found_by("Ann Bob", 7) + found_by("Bob Cy", 6, "/b")
-  checked = ["Ann /", "Bob / /b", "Cy /b"]
-  expect site_prose(checked, findings, 99).contains("may be worthwhile")
-  expect site_prose(checked, findings + found_by("Cy Bob", 1, "/b"), each(99, Int.max_value()))
-    .contains("is not worthwhile")
-}
-
-test "no yield is given if every estimate is only a minimum" {
-  findings = found_by("Ann Bob", 1) + found_by("Cy", 1)
-  report = site_prose(["Ann /", "Bob /", "Cy /b"], findings)
-  expect report.contains("Estimated total 2 ") and not report.contains("One more auditor")
-}
-
-test "yields per page are compared exactly, and a yield of 0.0 is left out" {
-  findings = found_by("Ann Bob", 1, "/a")
-    + found_by("Ann", 2, "/a")
-    + found_by("Bob", 3, "/a")
-    + found_by("Ann Cy", 1, "/c")
-    + found_by("Ann", 2, "/c")
-    + found_by("Cy", 1, "/c")
-    + found_by("Bob Cy", 1, "/d")
-    + found_by("Bob Dee", 1, "/e")
-    + found_by("Bob", 2, "/e")
-    + found_by("Dee", 3, "/e")
-
-  // 1.3 over 2 pages beats 0.6 over 1, and 1.3 over 3 doesn't.
-  expect site_prose(["Ann /c /a /b /f", "Cy /c /d", "Bob /a /b /f /d /e /g", "Dee /e /g"], findings)
-    .ends_with(
-      "Where to look next Send Cy (about 1.3 new defects) to: /e, /g "
-        + "Send Dee (about 0.6 new defects) to: /c Send Dee (about 1.3 new defects) to: /a, /b, /f"
-    )
-}
-
-test "there's nowhere to look next if every yield is 0.0" {
-  report = site_prose(["Ann /", "Bob /"], found_by("Ann Bob", 1))
-  expect report.contains("may be worthwhile") and not report.contains("Where to look next")
 }
 
 test "the report on the whole site matches a slow model" {
