@@ -1,7 +1,7 @@
 import random
-import server/scenarios
+import server/scenarios { write_file }
 import ./report
-import ./testing/audits { audit_of, set_of }
+import ./testing/audits { audit_of, set_of, two_auditors }
 import ./testing/command { refusal, run_on, with_tool }
 
 const checked = "auditor,page\nAnn,/\nBob,/\n"
@@ -59,6 +59,14 @@ test "a duplicate has to name defects that were reported" {
     findings,
     "defect,same_as\n{each("B1,A2", "B2,A1")}\n",
   ) fails BadInput { source: :duplicates, line: 2, .. }
+}
+
+test "a duplicate that nobody reported is named in the refusal" with scenarios {
+  with_tool(() => {
+    write_file("same.csv", "defect,same_as\nkeys-a,keys-z\n")
+    expect run_on(two_auditors, "Ann,/,keys-a\nBob,/,keys-b\n", "--duplicates same.csv")
+      == refusal(1, `duplicates file, line 2: nobody reported a defect "keys-z"`)
+  })
 }
 
 test "commas in another column don't hide a file's separator" {

@@ -28,6 +28,13 @@ test "leaving out an auditor brings back the pages that they skipped" with scena
   })
 }
 
+test "an unknown auditor is refused with --site too" with scenarios {
+  with_tool(() => {
+    expect run_on(two_auditors, "Ann,/,d1\nBob,/,d1\n", "--site --auditor Ann --auditor Zed")
+      == refusal(2, `there's no auditor "Zed"`)
+  })
+}
+
 test "a file isn't dropped because its option was given twice" with scenarios {
   (options, name) = each(
     ("--duplicates same.csv --duplicates none.csv", "--duplicates"),
