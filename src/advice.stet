@@ -1,4 +1,4 @@
-// Decides whether another review of the shared pages is worthwhile.
+// Decides whether another review is worthwhile, for the shared pages or for one group's.
 import ./estimate { Estimate }
 import ./interval { Interval }
 import ./overlap { Overlap }
@@ -6,10 +6,27 @@ import ./overlap { Overlap }
 // How many new defects a review has to find to be worth its cost.
 pub type Threshold = Int where it >= 1, "must be at least 1"
 
-pub type Verdict = worthwhile | unclear(Doubt) | not_worthwhile
+// What every output tells the client about another review.
+pub type Verdict = worthwhile | unclear | not_worthwhile
+
+// The verdict on one comparison, which also says why it's unclear.
+pub type ReasonedVerdict = worthwhile | unclear(Doubt) | not_worthwhile
 pub type Doubt = overtaken | thin_overlap | wide_range | many_remain
 
-pub fn verdict(estimate: Estimate, range: Interval, overlap: Overlap, worth: Threshold) -> Verdict {
+pub fn ReasonedVerdict.without_reason(self) -> Verdict {
+  match self {
+    :worthwhile => :worthwhile
+    :unclear(_) => :unclear
+    :not_worthwhile => :not_worthwhile
+  }
+}
+
+pub fn verdict(
+  estimate: Estimate,
+  range: Interval,
+  overlap: Overlap,
+  worth: Threshold,
+) -> ReasonedVerdict {
   claim (result is :worthwhile) == reaches(overlap, estimate.remaining, worth)
 
   // Nobody is told to pay for more defects than are thought to remain.

@@ -11,9 +11,9 @@ fn verdict_for(
   remaining: Size,
   worth: Threshold,
   found_by_others: Size = 0,
-) -> Verdict {
+) -> ReasonedVerdict {
   found = overlap.found + found_by_others
-  estimate = Estimate { found, found_by_others, remaining, found_on_site: found }
+  estimate = Estimate { found, found_by_others, remaining, found_on_all_pages: found }
   verdict(estimate, Interval(estimate, overlap), overlap, worth)
 }
 

@@ -1,5 +1,5 @@
 // Works out the figures that the report is made from, starting with the audit as it was handed in.
-import ./advice { Threshold, Verdict, verdict }
+import ./advice { ReasonedVerdict, Threshold, verdict }
 import ./audit { Audit, Finding, is_page }
 import ./categories { Category, share_remainder }
 import ./census
@@ -27,7 +27,7 @@ pub data Conclusions {
   range: Interval,
   categories: List<Category>,
   shares: List<Int>,  // Each category's part of the remainder.
-  verdict: Verdict,
+  verdict: ReasonedVerdict,
 }
 
 pub fn Analysis.new(submitted: Audit, compared: Set<Text>, worth: Threshold) -> Analysis {
@@ -61,15 +61,15 @@ pub fn Analysis.new(submitted: Audit, compared: Set<Text>, worth: Threshold) -> 
   // What was found is the number of distinct defects handed in, and no total is below it.
   claim if result.outcome is :estimated(figures) {
     figures.estimate.found == census.found(submitted, compared)
-      and figures.estimate.found_on_site == census.defects(submitted).size
+      and figures.estimate.found_on_all_pages == census.defects(submitted).size
       and figures.estimate.total() >= census.found(submitted, compared)
-      and figures.estimate.site_total() >= census.defects(submitted).size
+      and figures.estimate.total_with_other_pages() >= census.defects(submitted).size
   }
 
   // Each total adds the remainder, and nothing else, to what was found.
   claim if result.outcome is :estimated(figures) {
     figures.estimate.total() == census.found(submitted, compared) + figures.estimate.remaining
-      and figures.estimate.site_total()
+      and figures.estimate.total_with_other_pages()
         == census.defects(submitted).size + figures.estimate.remaining
   }
 
@@ -104,7 +104,7 @@ pub fn Analysis.new(submitted: Audit, compared: Set<Text>, worth: Threshold) -> 
   proof counts_are_right(submitted, compared, sample.finders)
   proof overlap_is_real(submitted, merged, compared, sample.finders)
   proof found_is_right(submitted, merged, compared, merged.defects_on(sample.pages))
-  proof if merged.defects() returns ids { found_on_site_is_right(submitted, merged, ids) }
+  proof if merged.defects() returns ids { found_on_all_pages_is_right(submitted, merged, ids) }
   Analysis { merged, sample, overlap, outcome }
 }
 

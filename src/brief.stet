@@ -1,19 +1,18 @@
 // Gives the answer in one line, for --brief. It starts from the same analysis as the full report.
-import ./advice { Threshold }
+import ./advice { Threshold, Verdict }
 import ./analysis { Analysis }
 import ./audit { Audit, is_page }
 import ./census
 import ./report
 import ./sample { is_shared }
 import ./site { Site }
-import ./site_advice { SiteVerdict }
 import ./site_report
 import ./warnings
 
 pub data Brief {
   found: Size,  // Distinct defects that anyone found on any page.
   figures: Figures?,
-  verdict: SiteVerdict,
+  verdict: Verdict,
   pages_left_out: Int,  // Those that the remainder and the verdict don't cover.
   has_warnings: Bool,
 }
@@ -35,7 +34,7 @@ pub fn of_shared_pages(submitted: Audit, compared: Set<Text>, worth: Threshold) 
   claim if Analysis(submitted, compared, worth) returns full and full.outcome is :estimated(own) {
     result.figures is some(figures)
       and figures.remaining == own.estimate.remaining
-      and figures.total == own.estimate.site_total()
+      and figures.total == own.estimate.total_with_other_pages()
       and figures.is_minimum == (own.estimate.found_by_others > 0 and own.estimate.remaining == 0)
       and (result.verdict is :worthwhile) == (own.verdict is :worthwhile)
       and (result.verdict is :not_worthwhile) == (own.verdict is :not_worthwhile)
@@ -56,15 +55,11 @@ pub fn of_shared_pages(submitted: Audit, compared: Set<Text>, worth: Threshold) 
     ..without_total,
     figures: Figures {
       remaining: estimate.remaining,
-      total: estimate.site_total(),  // The shared pages' total could be below `found`.
+      total: estimate.total_with_other_pages(),  // The shared pages' total could be below `found`.
       is_minimum: estimate.is_overtaken(),
       is_thin: analyzed.overlap.is_thin(),
     },
-    verdict: match conclusions.verdict {
-      :worthwhile => :worthwhile
-      :unclear(_) => :unclear
-      :not_worthwhile => :not_worthwhile
-    },
+    verdict: conclusions.verdict.without_reason(),
   }
 }
 

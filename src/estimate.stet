@@ -5,10 +5,10 @@ import ./overlap { Overlap }
 import ./sample { Sample }
 
 pub data Estimate {
-  found: Size,            // Distinct defects that anyone found on the shared pages.
-  found_by_others: Size,  // Those of them that only auditors outside the comparison found there.
-  remaining: Size,        // Defects on the shared pages that nobody has found yet.
-  found_on_site: Size,    // Distinct defects that anyone found on any page.
+  found: Size,               // Distinct defects that anyone found on the shared pages.
+  found_by_others: Size,     // Those of them that only auditors outside the comparison found there.
+  remaining: Size,           // Defects on the shared pages that nobody has found yet.
+  found_on_all_pages: Size,  // Distinct defects that anyone found on any page.
 }
 
 pub type NoEstimate = no_shared_pages | nothing_found | only_others_found | no_overlap
@@ -21,12 +21,12 @@ pub fn Estimate.new(audit: Audit, sample: Sample) -> Estimate {
   // No total is below what was found, by the compared auditors or by anyone else.
   claim if succeeds { result.total() >= sample.finders.size }
   claim if succeeds { result.total() >= audit.defects_on(sample.pages).size }
-  claim if succeeds { result.site_total() >= audit.defects().size }
+  claim if succeeds { result.total_with_other_pages() >= audit.defects().size }
 
   claim if succeeds {
     result.found == audit.defects_on(sample.pages).size
       and result.found_by_others == result.found - sample.finders.size
-      and result.found_on_site == audit.defects().size
+      and result.found_on_all_pages == audit.defects().size
   }
 
   // The remainder is the main estimator's answer, less what others have already found.
@@ -41,7 +41,7 @@ pub fn Estimate.new(audit: Audit, sample: Sample) -> Estimate {
   // The estimator counts what the compared auditors missed, and others may have found some of that.
   found_by_others = found - overlap.found
   remaining = max(estimators.unequal_skill(overlap) - found_by_others, 0)
-  Estimate { found, found_by_others, remaining, found_on_site: audit.defects().size }
+  Estimate { found, found_by_others, remaining, found_on_all_pages: audit.defects().size }
 }
 
 // Whether other auditors have found all that the compared ones are thought to have missed. The
@@ -50,7 +50,7 @@ pub fn Estimate.is_overtaken(self) -> Bool { @found_by_others > 0 and @remaining
 
 pub fn Estimate.total(self) -> Int { @found + @remaining }
 
-pub fn Estimate.site_total(self) -> Int { @found_on_site + @remaining }
+pub fn Estimate.total_with_other_pages(self) -> Int { @found_on_all_pages + @remaining }
 
 fn why_none(sample: Sample, found: Size) -> NoEstimate {
   if sample.pages.is_empty() { return :no_shared_pages }

@@ -24,7 +24,7 @@ test "what an auditor outside the comparison found isn't remaining, and is in th
   checked = ["ann /", "bob /", "cy / /b"]
   findings: List<Str> = ["ann / both", "bob / both", "ann / a1", "ann / a2", "bob / b1", "bob / b2"]
   lowered = estimate_of(checked, findings + ["cy / a1", "cy / c1", "cy /b c2"])
-  expect lowered == Estimate { found: 6, found_by_others: 1, remaining: 1, found_on_site: 7 }
+  expect lowered == Estimate { found: 6, found_by_others: 1, remaining: 1, found_on_all_pages: 7 }
   expect not lowered.is_overtaken()
 
   overtaken = estimate_of(checked, findings + ["cy / c1", "cy / c2", "cy / c3"])

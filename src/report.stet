@@ -152,11 +152,11 @@ fn other_auditors_note(estimate: Estimate) -> Text {
 }
 
 fn other_pages_note(estimate: Estimate) -> Text {
-  elsewhere = estimate.found_on_site - estimate.found
+  elsewhere = estimate.found_on_all_pages - estimate.found
   if elsewhere == 0 { return "" }
   paragraph(
     "With the {elsewhere.with_noun("defect")} found only on pages left out, the total is "
-      + "{estimate.site_total()}. What remains on those pages isn't estimated."
+      + "{estimate.total_with_other_pages()}. What remains on those pages isn't estimated."
   )
 }
 

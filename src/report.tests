@@ -338,7 +338,7 @@ fn rows_of(report: Str) -> List<Text> { report.lines().map(line => prose(line)) 
 
 fn check_overlap(report: Str, model: Model) {
   rows = rows_of(report)
-  expect rows.has("Defects on all pages {model.found_on_site}")
+  expect rows.has("Defects on all pages {model.found_on_all_pages}")
   if model.defects.all(defect => defect.finders.is_empty()) { return }
 
   for auditor in model.auditors {
@@ -373,11 +373,11 @@ fn check_estimate(report: Str, model: Model) {
   expect figures(report, "Jackknife", 1) == [rounded((t - 1) * f1, t)]
 
   text = prose(report)
-  elsewhere = (model.found_on_site - found).with_noun("defect")
-  site_total = model.found_on_site + remaining
+  elsewhere = (model.found_on_all_pages - found).with_noun("defect")
+  total_with_other_pages = model.found_on_all_pages + remaining
   expect text.contains(
-    "With the {elsewhere} found only on pages left out, the total is {site_total}."
-  ) == (model.found_on_site > found)
+    "With the {elsewhere} found only on pages left out, the total is {total_with_other_pages}."
+  ) == (model.found_on_all_pages > found)
 
   by_others = model.found_by(0)
   is_minimum = by_others > 0 and remaining == 0

@@ -18,7 +18,7 @@ test "the shared pages' group has the figures of the report without --site" (see
       expect shared?.estimate is some(own)
         and own.figures == Conclusions {
           ..usual,
-          estimate: Estimate { ..usual.estimate, found_on_site: usual.estimate.found },
+          estimate: Estimate { ..usual.estimate, found_on_all_pages: usual.estimate.found },
         }
     }
   }

@@ -1,9 +1,7 @@
 // Decides whether another review of the whole site is worthwhile.
-import ./advice { Threshold, Yield }
+import ./advice { Threshold, Verdict, Yield }
 import ./comparison { Comparison }
 import ./site_estimate { SiteEstimate }
-
-pub type SiteVerdict = worthwhile | unclear | not_worthwhile
 
 // What one more auditor should find on the pages that have a full estimate.
 pub data Forecast { likely: Yield, at_top: Yield }
@@ -25,7 +23,7 @@ pub fn verdict(
   estimate: SiteEstimate?,
   yields: Forecast?,
   worth: Threshold,
-) -> SiteVerdict {
+) -> Verdict {
   claim (result is :worthwhile)
     == (estimate is not none and yields is some(sums) and sums.likely.tenths >= 10 * worth)
   claim (result is :not_worthwhile)

@@ -1,12 +1,11 @@
 // Words the report on the whole site, for --site.
-import ./advice { Threshold }
+import ./advice { Threshold, Verdict }
 import ./audit { Audit }
 import ./comparison { CategoryShare, Comparison }
 import ./layout { grid, paragraph, section, stack }
 import ./report
 import ./reviews { Review }
 import ./site { Site }
-import ./site_advice { SiteVerdict }
 import ./site_estimate { SiteEstimate }
 import ./warnings
 
@@ -85,7 +84,7 @@ fn category_section(categories: [CategoryShare]) -> Text {
   section("Likely remainder by category", [grid(rows, 2), report.zero_share_note(shares)])
 }
 
-pub table verdict_sentence(verdict: SiteVerdict) -> Str {
+pub table verdict_sentence(verdict: Verdict) -> Str {
   :worthwhile     => "Another review is worthwhile."
   :unclear        => "Another review may be worthwhile."
   :not_worthwhile => "Another review is not worthwhile, unless it uses a different method."

@@ -35,7 +35,7 @@ proof fn merged_ids_are_defects(submitted: Audit, merged: Audit, ids: [Text]) {
   census.same_defect_is_an_equivalence(submitted.duplicates)
 }
 
-proof fn found_on_site_is_right(submitted: Audit, merged: Audit, ids: Set<Text>) {
+proof fn found_on_all_pages_is_right(submitted: Audit, merged: Audit, ids: Set<Text>) {
   require is_merged(submitted, merged)
   require every id: Text {
     ids.has(id) == any finding in merged.findings { finding.defect == id }

@@ -4,7 +4,7 @@ import ./small_audits { SmallAudit, defect_count }
 pub data Model {
   auditors: List<Int>,         // The compared ones.
   defects: List<ModelDefect>,  // Those on the shared pages.
-  found_on_site: Int,
+  found_on_all_pages: Int,
 }
 
 pub data ModelDefect { finders: List<Int>, category: Int }
@@ -40,7 +40,7 @@ pub fn model_of(small: SmallAudit) -> Model {
   Model {
     auditors,
     defects,
-    found_on_site: Set.of(small.findings.map(finding => group[finding.2])).size,
+    found_on_all_pages: Set.of(small.findings.map(finding => group[finding.2])).size,
   }
 }
 
