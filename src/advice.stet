@@ -55,6 +55,13 @@ pub fn verdict(
   :not_worthwhile
 }
 
+// The yield of another review, and what it would be if the remainder were at the top of its range.
+pub data Forecast { likely: Yield, at_top: Yield }
+
+pub fn Forecast.new(estimate: Estimate, range: Interval, overlap: Overlap) -> Forecast {
+  Forecast { likely: Yield(overlap, estimate.remaining), at_top: Yield(overlap, range.high) }
+}
+
 // The new defects that one more auditor of average skill should find. It's rounded down, so that
 // the figure shown never reaches a threshold that the exact one misses.
 pub type Yield { pub readonly tenths: Size }

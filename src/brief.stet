@@ -3,11 +3,10 @@ import ./advice { Threshold, Verdict }
 import ./analysis { Analysis }
 import ./audit { Audit, is_page }
 import ./census
-import ./report
 import ./sample { is_shared }
 import ./site { Site }
-import ./site_report
 import ./warnings
+import ./wording
 
 pub data Brief {
   found: Size,  // Distinct defects that anyone found on any page.
@@ -118,14 +117,14 @@ pub fn Brief.line(self) -> Text {
     }
 
     if figures.is_minimum { sentences.push("The total is only a minimum.") }
-    if figures.is_thin { sentences.push(report.thin_overlap) }
+    if figures.is_thin { sentences.push(wording.thin_overlap) }
   } else {
     sentences.push("No total is offered.")
   }
 
-  sentences.push(site_report.verdict_sentence(@verdict))
+  sentences.push(wording.verdict_sentence(@verdict))
   if @verdict is :not_worthwhile and @pages_left_out > 0 {
-    sentences.push(report.limit_of_stop(@pages_left_out))
+    sentences.push(wording.limit_of_stop(@pages_left_out))
   }
 
   if @has_warnings { sentences.push("Check the input: see the full report.") }

@@ -1,5 +1,7 @@
 import random
 import server/scenarios { write_file }
+import ./report
+import ./site_report
 import ./testing/audits { found_by, two_auditors }
 import ./testing/command { one_line, refusal, run_brief, run_on, with_category, with_tool }
 import ./testing/printed { prose, stop, thin }

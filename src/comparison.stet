@@ -1,5 +1,5 @@
 // Estimates one group of pages, as a comparison of its own.
-import ./advice { Threshold, Yield }
+import ./advice { Forecast, Threshold }
 import ./analysis { Analysis, Conclusions }
 import ./audit { Audit, Finding }
 import ./categories { Category }
@@ -116,6 +116,6 @@ pub fn GroupEstimate.remaining(self) -> Size { @figures.estimate.remaining }
 // An estimate is full unless it's only a minimum.
 pub fn GroupEstimate.is_full(self) -> Bool { not @figures.estimate.is_overtaken() }
 
-pub fn GroupEstimate.likely_yield(self) -> Yield { Yield(@overlap, @remaining()) }
-
-pub fn GroupEstimate.top_yield(self) -> Yield { Yield(@overlap, @figures.range.high) }
+pub fn GroupEstimate.forecast(self) -> Forecast {
+  Forecast(@figures.estimate, @figures.range, @overlap)
+}

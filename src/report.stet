@@ -1,5 +1,5 @@
-// Words the report for the client.
-import ./advice { Threshold, Yield }
+// Words the report on the shared pages.
+import ./advice { Forecast, ReasonedVerdict, Threshold }
 import ./analysis { Analysis, Conclusions }
 import ./audit { Audit }
 import ./categories { Category }
@@ -10,13 +10,14 @@ import ./layout { grid, paragraph, section, stack }
 import ./overlap { Overlap, found_by_exactly, in_common }
 import ./sample { Sample }
 import ./warnings
+import ./wording
 
 pub fn write(submitted: Audit, compared: Set<Text>, worth: Threshold) -> Text {
   analyzed = Analysis(submitted, compared, worth)
   Analysis { merged, sample, overlap, outcome } = analyzed
   evidence: List<Text> = [
     scope_section(merged, sample),
-    warning_section(warnings.on_shared_pages(submitted, analyzed)),
+    wording.warning_section(warnings.on_shared_pages(submitted, analyzed)),
     overlap_section(sample, overlap),
   ]
 
@@ -47,10 +48,6 @@ fn scope_section(audit: Audit, sample: Sample) -> Text {
   ]
 
   section("Scope", [grid(summary, 0), if left_out.size > 1 { grid(left_out, 0) } else { "" }])
-}
-
-pub fn warning_section(messages: [Text]) -> Text {
-  section("Check the input", messages.map(message => paragraph(message)))
 }
 
 fn overlap_section(sample: Sample, overlap: Overlap) -> Text {
@@ -102,41 +99,19 @@ fn no_estimate_sections(reason: NoEstimate, auditor_count: Size) -> List<Text> {
 
   [
     section("Estimate", [paragraph("No total is offered, because {why}.")]),
-    section("Advice", [paragraph("Another review may be worthwhile. {next_step}")]),
+    section("Advice", [paragraph("{wording.verdict_sentence(:unclear)} {next_step}")]),
   ]
 }
 
 fn estimate_section(estimate: Estimate, range: Interval, overlap: Overlap) -> Text {
   shown_range: Interval? = if estimate.is_overtaken() { none } else { range }
   section("Estimate for the shared pages", [
-    totals(estimate.found, estimate.remaining, estimate.total(), shown_range),
-    thin_overlap_note(overlap.is_thin()),
+    wording.totals(estimate.found, estimate.remaining, estimate.total(), shown_range),
+    wording.thin_overlap_note(overlap.is_thin()),
     other_auditors_note(estimate),
     other_pages_note(estimate),
     estimator_table(overlap),
   ])
-}
-
-// The main figures, with the caution that follows every total. A minimum has no range.
-pub fn totals(found: Size, remaining: Size, total: Int, range: Interval?) -> Text {
-  remark = range.map(ends => "(95% range: about {ends.low} to {ends.high})") else "or more"
-  figures: List<List<Text>> = [
-    ["Distinct defects found", "{found}"],
-    ["Likely remaining", "{remaining}", remark],
-    ["Estimated total", "{total}"],
-  ]
-
-  stack([
-    grid(figures, 1),
-    paragraph("These figures run low if some defects are much harder to find than others."),
-  ])
-}
-
-pub const thin_overlap = "The overlap is thin, so these figures are rough and probably too low."
-
-pub fn thin_overlap_note(is_thin: Bool) -> Text {
-  if not is_thin { return "" }
-  paragraph(thin_overlap)
 }
 
 fn other_auditors_note(estimate: Estimate) -> Text {
@@ -177,18 +152,11 @@ fn category_section(listed: [Category], shares: [Int]) -> Text {
   for at, category in listed {
     counts = [category.found, category.once(), category.twice, shares[at]]
     var row: List<Text> = [category.name] + counts.map(count => "{count}")
-    if not category.has_overlap { row.push(guess_remark) }
+    if not category.has_overlap { row.push(wording.guess_remark) }
     rows.push(row)
   }
 
-  section("Likely remainder by category", [grid(rows, 4), zero_share_note(shares)])
-}
-
-pub const guess_remark = "(a guess: no overlap)"
-
-pub fn zero_share_note(shares: [Int]) -> Text {
-  if not shares.has(0) { return "" }
-  paragraph("Shares are rounded, so a 0 doesn't mean that a category is clear.")
+  section("Likely remainder by category", [grid(rows, 4), wording.zero_share_note(shares)])
 }
 
 fn advice_section(
@@ -198,30 +166,31 @@ fn advice_section(
   pages_left_out: Int,
 ) -> Text {
   Conclusions { estimate, range, verdict, .. } = figures
-  conclusion = match verdict {
-    :worthwhile => "is worthwhile."
-    :not_worthwhile => "is not worthwhile, unless it uses a different method."
-    :unclear(:overtaken) => "may be worthwhile. Compare all of the auditors to find out."
-    :unclear(:thin_overlap) => "may be worthwhile. The overlap is too thin to rule it out."
-    :unclear(:wide_range) => "may be worthwhile, if the remainder is toward the top of its range."
-    :unclear(:many_remain) => "may be worthwhile. Over a fifth of the defects likely remain."
-  }
-
-  forecast = "One more auditor like these should find about {Yield(overlap, estimate.remaining)} "
-    + "new defects on the shared pages, or {Yield(overlap, range.high)} at the top of the range. "
-    + "A review counts as worthwhile if it finds at least {worth}."
+  forecast = Forecast(estimate, range, overlap)
   section("Advice", [
-    paragraph("Another review {conclusion}"),
+    paragraph(verdict_with_reason(verdict)),
     if verdict is :not_worthwhile and pages_left_out > 0 {
-      paragraph(limit_of_stop(pages_left_out))
+      paragraph(wording.limit_of_stop(pages_left_out))
     } else {
       ""
     },
-    if estimate.is_overtaken() { "" } else { paragraph(forecast) },
+    if estimate.is_overtaken() {
+      ""
+    } else {
+      wording.forecast_note(forecast, worth, "the shared pages", "the range")
+    },
   ])
 }
 
-pub fn limit_of_stop(pages_left_out: Int) -> Text {
-  left_out = pages_left_out.with_noun("page")
-  "That's only for the shared pages. The {left_out} left out may still need one."
+fn verdict_with_reason(verdict: ReasonedVerdict) -> Text {
+  sentence = wording.verdict_sentence(verdict.without_reason())
+  match verdict {
+    :worthwhile | :not_worthwhile => sentence
+    :unclear(:overtaken) => "{sentence} Compare all of the auditors to find out."
+    :unclear(:thin_overlap) => "{sentence} The overlap is too thin to rule it out."
+    :unclear(:many_remain) => "{sentence} Over a fifth of the defects likely remain."
+    :unclear(:wide_range) => {
+      wording.verdict_sentence(:unclear, ", if the remainder is toward the top of its range")
+    }
+  }
 }

@@ -28,7 +28,7 @@ fn by_urgency(comparisons: [Comparison]) -> List<Review> {
   var unknown = List<Review>(), known = List<(Group, Yield)>()
   for comparison in comparisons {
     if comparison.estimate is some(estimate) and estimate.is_full() {
-      known.push((comparison.group, estimate.likely_yield()))
+      known.push((comparison.group, estimate.forecast().likely))
     } else {
       unknown.push(Review { group: comparison.group, expected: none })
     }

@@ -1,5 +1,5 @@
 // Works out the figures for the whole site, starting with the audit as it was handed in.
-import ./advice { Threshold, Verdict }
+import ./advice { Forecast, Threshold, Verdict }
 import ./analysis
 import ./audit { Audit, Finding, is_page }
 import ./census
@@ -10,7 +10,7 @@ import ./groups {
 }
 import ./reviews { Review }
 import ./sample { is_shared }
-import ./site_advice { Forecast }
+import ./site_advice
 import ./site_estimate { SiteEstimate }
 
 part proofs/site

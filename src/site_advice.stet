@@ -1,20 +1,17 @@
 // Decides whether another review of the whole site is worthwhile.
-import ./advice { Threshold, Verdict, Yield }
+import ./advice { Forecast, Threshold, Verdict, Yield }
 import ./comparison { Comparison }
 import ./site_estimate { SiteEstimate }
 
-// What one more auditor should find on the pages that have a full estimate.
-pub data Forecast { likely: Yield, at_top: Yield }
-
-// There's none if no group has a full estimate.
+// What one more auditor should find on the pages that have a full estimate, if there are any.
 pub fn forecast(comparisons: [Comparison]) -> Forecast? {
   full = comparisons
     .filter(comparison => comparison.has_full_estimate())
-    .filter_map(comparison => comparison.estimate)
+    .filter_map(comparison => comparison.estimate.map(estimate => estimate.forecast()))
   if full.is_empty() { return none }
   Forecast {
-    likely: Yield.sum(full.map(estimate => estimate.likely_yield())),
-    at_top: Yield.sum(full.map(estimate => estimate.top_yield())),
+    likely: Yield.sum(full.map(each => each.likely)),
+    at_top: Yield.sum(full.map(each => each.at_top)),
   }
 }
 

@@ -1,19 +1,19 @@
 // Words the report on the whole site, for --site.
-import ./advice { Threshold, Verdict }
+import ./advice { Threshold }
 import ./audit { Audit }
 import ./comparison { CategoryShare, Comparison }
 import ./layout { grid, paragraph, section, stack }
-import ./report
 import ./reviews { Review }
 import ./site { Site }
 import ./site_estimate { SiteEstimate }
 import ./warnings
+import ./wording
 
 pub fn write(submitted: Audit, compared: Set<Text>, worth: Threshold) -> Text {
   site = Site(submitted, compared, worth)
   stack([
     scope_section(site, compared, submitted.pages().size),
-    report.warning_section(warnings.on_site(submitted, site)),
+    wording.warning_section(warnings.on_site(submitted, site)),
     group_section(site.comparisons),
     section("Estimate for the whole site", estimate_blocks(site.estimate)),
     if site.estimate is some(estimate) { category_section(estimate.categories) } else { "" },
@@ -66,8 +66,8 @@ fn estimate_blocks(offered: SiteEstimate?) -> List<Text> {
     else return [paragraph("No total is offered, because no group of pages has any overlap.")]
   minimum = paragraph("Not every page has a full estimate, so the total is only a minimum.")
   [
-    report.totals(estimate.found, estimate.remaining, estimate.total(), estimate.range),
-    report.thin_overlap_note(estimate.is_thin),
+    wording.totals(estimate.found, estimate.remaining, estimate.total(), estimate.range),
+    wording.thin_overlap_note(estimate.is_thin),
     if estimate.range is none { minimum } else { "" },
   ]
 }
@@ -76,30 +76,20 @@ fn category_section(categories: [CategoryShare]) -> Text {
   var rows: List<List<Text>> = [["Category", "Found", "Remaining"]]
   for category in categories {
     var row: List<Text> = [category.name, "{category.found}", "{category.remaining}"]
-    if not category.has_overlap { row.push(report.guess_remark) }
+    if not category.has_overlap { row.push(wording.guess_remark) }
     rows.push(row)
   }
 
   shares = categories.map(category => category.remaining)
-  section("Likely remainder by category", [grid(rows, 2), report.zero_share_note(shares)])
-}
-
-pub table verdict_sentence(verdict: Verdict) -> Str {
-  :worthwhile     => "Another review is worthwhile."
-  :unclear        => "Another review may be worthwhile."
-  :not_worthwhile => "Another review is not worthwhile, unless it uses a different method."
+  section("Likely remainder by category", [grid(rows, 2), wording.zero_share_note(shares)])
 }
 
 fn advice_section(site: Site, worth: Threshold) -> Text {
-  forecast = site.forecast.map(
-    yields => paragraph(
-      "One more auditor like these should find about {yields.likely} new defects on the pages with a "
-        + "full estimate, or {yields.at_top} at the top of their ranges. A review counts as "
-        + "worthwhile if it finds at least {worth}."
-    )
-  )
+  note = site.forecast.map(forecast => {
+    wording.forecast_note(forecast, worth, "the pages with a full estimate", "their ranges")
+  })
 
-  section("Advice", [paragraph(verdict_sentence(site.verdict)), forecast else ""])
+  section("Advice", [paragraph(wording.verdict_sentence(site.verdict)), note else ""])
 }
 
 fn review_paragraph(review: Review) -> Text {
