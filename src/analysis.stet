@@ -1,7 +1,7 @@
 // Works out the figures that the report is made from, starting with the audit as it was handed in.
 import ./advice { ReasonedVerdict, Threshold, verdict }
 import ./audit { Audit, Finding, is_page }
-import ./categories { Category, share_remainder }
+import ./categories { Category, share_remainder, tabulate }
 import ./census
 import ./duplicates { is_same_defect }
 import ./estimate { Estimate, NoEstimate }
@@ -26,7 +26,6 @@ pub data Conclusions {
   estimate: Estimate,
   range: Interval,
   categories: List<Category>,
-  shares: List<Int>,  // Each category's part of the remainder.
   verdict: ReasonedVerdict,
 }
 
@@ -75,9 +74,8 @@ pub fn Analysis.new(submitted: Audit, compared: Set<Text>, worth: Threshold) -> 
 
   // The categories' shares add up to the remainder, and none is negative.
   claim if result.outcome is :estimated(figures) {
-    figures.shares.size == figures.categories.size
-      and figures.shares.sum() == figures.estimate.remaining
-      and every share in figures.shares { share >= 0 }
+    figures.categories.sum(category => category.remaining) == figures.estimate.remaining
+      and every category in figures.categories { category.remaining >= 0 }
   }
 
   // The categories account for as many defects as were found.
@@ -129,12 +127,10 @@ pub spec fn is_tally(overlap: Overlap, audit: Audit, compared: Set<Text>) -> Boo
 fn conclude(merged: Audit, sample: Sample, overlap: Overlap, worth: Threshold) -> Outcome {
   estimate = Estimate(merged, sample) catch reason { return :no_estimate(reason) }
   range = Interval(estimate, overlap)
-  listed = categories.tabulate(merged, sample.pages, sample.finders)
   :estimated(Conclusions {
     estimate,
     range,
-    shares: share_remainder(estimate.remaining, listed),
-    categories: listed,
+    categories: share_remainder(estimate.remaining, tabulate(merged, sample)),
     verdict: verdict(estimate, range, overlap, worth),
   })
 }

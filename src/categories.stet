@@ -3,15 +3,20 @@
 import ./audit { Audit }
 import ./estimators { lone_pairs }
 import ./names { name_key, sorted_by_name }
+import ./sample { Sample }
 
 const uncategorized = "(no category)"
 
 pub data Category {
   name: Text,
-  found: Size = 0,                 // Distinct defects that anyone found on the shared pages.
-  alone: Map<Text, Size> = Map(),  // Those that exactly one compared auditor found, by auditor.
-  twice: Size = 0,                 // Those that exactly two found.
+  found: Size = 0,      // Distinct defects that anyone found.
+  remaining: Size = 0,  // Its share of the remainder.
   has_overlap: Bool = false,
+
+  // The share is worked out from these two. They belong to one estimate, so only `tabulate` counts
+  // them.
+  alone: Map<Text, Size> = Map(),  // Defects that exactly one compared auditor found, by auditor.
+  twice: Size = 0,                 // Those that exactly two found.
 }
 
 pub fn Category.once(self) -> Size { @alone.values().sum() }
@@ -41,51 +46,75 @@ pub fn winner(choices: Votes) -> Text {
     else panic("a defect is only listed once it has a vote")
 }
 
-// The categories of the defects on these pages, sorted by name. `finders` has the compared
-// auditors who found each defect there.
-pub fn tabulate(audit: Audit, pages: Set<Text>, finders: Map<Text, Set<Text>>) -> List<Category> {
-  // No defect is lost, or counted under two categories.
-  claim result.sum(category => category.found) == audit.defects_on(pages).size
+fn defects_by_category(audit: Audit, pages: Set<Text>) -> Map<Text, List<Text>> {
+  claim result.values().sum(own => own.size) == audit.defects_on(pages).size
 
   by_defect = votes(audit, pages)
-  var by_name = Map<Text, Category>()
+  var by_name = Map<Text, List<Text>>()
   defects = audit.defects_on(pages)
   for defect in defects {
-    invariant by_name.values().sum(category => category.found) == defects.size - _rest.size()
+    invariant by_name.values().sum(own => own.size) == defects.size - _rest.size()
 
     name: Text = if by_defect.get(defect) is some(cast) { winner(cast) } else { uncategorized }
-    finder_count = finders.get(defect)?.size else 0
-    edit category = by_name.get_or_insert(name, Category { name })
-    category.found += 1
-    if finder_count == 1 {
-      category.alone.get_or_insert(finders[defect].key_at(0), 0) += 1
-    }
-
-    if finder_count == 2 { category.twice += 1 }
-    if finder_count >= 2 { category.has_overlap = true }
+    by_name.get_or_insert(name, []).push(defect)
   }
 
-  sorted_by_name(by_name.values(), category => category.name)
+  by_name
+}
+
+// The categories on pages that have no estimate, and so no overlap and no remainder to share.
+pub fn without_estimate(audit: Audit, pages: Set<Text>) -> List<Category> {
+  claim result.sum(category => category.found) == audit.defects_on(pages).size
+
+  defects_by_category(audit, pages).map((name, defects) => Category { name, found: defects.size })
+}
+
+// The categories on the sample's pages, sorted by name and ready for `share_remainder`.
+pub fn tabulate(audit: Audit, sample: Sample) -> List<Category> {
+  // No defect is lost, or counted under two categories.
+  claim result.sum(category => category.found) == audit.defects_on(sample.pages).size
+
+  listed = defects_by_category(audit, sample.pages).map((name, own) => tally(name, own, sample))
+  sorted_by_name(listed, category => category.name)
+}
+
+fn tally(name: Str, defects: [Text], sample: Sample) -> Category {
+  claim result.found == defects.size
+
+  var category = Category { name, found: defects.size }
+  for defect in defects {
+    finders = sample.finders.get(defect) else continue
+    if finders.size == 1 { category.alone.get_or_insert(finders.key_at(0), 0) += 1 }
+    if finders.size == 2 { category.twice += 1 }
+    if finders.size >= 2 { category.has_overlap = true }
+  }
+
+  category
 }
 
 type Whole = Decimal(0)
 
-// Returns each category's share, in whole defects.
-pub fn share_remainder(remaining: Size, categories: [Category]) -> List<Int> {
+// Returns the categories, each with its share in whole defects.
+pub fn share_remainder(remaining: Size, categories: [Category]) -> List<Category> {
   require remaining == 0 or categories.any(category => category.once() > 0)
 
-  claim result.size == categories.size and result.sum() == remaining
-  claim every share in result { share >= 0 }
+  claim result.size == categories.size and result.sum(category => category.remaining) == remaining
+  claim every at, category in categories {
+    identical(result[at], Category { ..category, remaining: result[at].remaining })
+  }
 
   // Nothing is said to remain in a category where every find was confirmed.
   claim every at, category in categories {
-    if category.once() == 0 { result[at] == 0 }
+    if category.once() == 0 { result[at].remaining == 0 }
   }
 
-  if remaining == 0 { return List.filled(categories.size, 0) }
+  if remaining == 0 {
+    return categories.map(category => Category { ..category, remaining: 0 })
+  }
+
   shares = Whole.units(remaining).split_by_weights(categories.map(category => weight(category)))
     else panic("a category with a lone find has a positive weight")
-  shares.map(share => share.units)
+  List.filled_by(categories.size, at => Category { ..categories[at], remaining: shares[at].units })
 }
 
 // Chao's ratio, in thousandths, so that a category where the auditors seldom agree gets more.

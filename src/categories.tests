@@ -1,16 +1,18 @@
 import server/scenarios
-import ./sample { Sample }
 import ./testing/audits { audit_of, found_by, set_of, ten_missed, two_auditors }
 import ./testing/command { run_on, says, with_category, with_tool }
 import ./testing/printed { site_prose }
 
 fn categories_of(findings: [Str]) -> List<Category> {
   audit = audit_of(["ann / /b", "bob /", "cy /"], findings)
-  sample = Sample(audit, set_of("ann bob cy"))
-  tabulate(audit, sample.pages, sample.finders)
+  tabulate(audit, Sample(audit, set_of("ann bob cy")))
 }
 
 fn category_of(findings: [Str]) -> Text { categories_of(findings)[0].name }
+
+fn shares_of(remaining: Size, categories: [Category]) -> List<Size> {
+  share_remainder(remaining, categories).map(category => category.remaining)
+}
 
 // This many lone finds for each of the auditors.
 fn lone_finds(auditors: Str, count: Size) -> Map<Text, Size> {
@@ -39,9 +41,9 @@ test "more of the remainder goes where the auditors agree less" {
     Category { name: "done", twice: 9 },
   ]
 
-  expect share_remainder(10, categories) == [8, 2, 0]
-  expect share_remainder(1, categories) == [1, 0, 0]
-  expect share_remainder(0, categories[2..]) == [0]
+  expect shares_of(10, categories) == [8, 2, 0]
+  expect shares_of(1, categories) == [1, 0, 0]
+  expect shares_of(0, categories[2..]) == [0]
 }
 
 test "a report on a page that's left out doesn't move a defect to another category" {
@@ -58,7 +60,7 @@ test "small weights keep their proportions" {
     Category { name: "a", alone: lone_finds("cy", 1), twice: 1 },
     Category { name: "b", alone: lone_finds("cy", 1), twice: 7 },
   ]
-  expect share_remainder(10, categories) == [8, 2]
+  expect shares_of(10, categories) == [8, 2]
 }
 
 type FindCount = Int where 2 <= it <= 40
@@ -78,7 +80,7 @@ test "lone finds by one auditor weigh less than as many by several" (
     }
   }
 
-  shares = share_remainder(100, categories_of(findings.map(line => line[..])))
+  shares = shares_of(100, categories_of(findings.map(line => line[..])))
   expect shares is [mixed, special] and mixed > special > 0
 }
 

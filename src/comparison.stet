@@ -11,17 +11,10 @@ pub data Comparison {
   group: Group,
   defects: Set<Text>,  // Those that count in this group.
   estimate: GroupEstimate?,
-  categories: List<CategoryShare>,
+  categories: List<Category>,
 }
 
 pub data GroupEstimate { overlap: Overlap, figures: Conclusions }
-
-pub data CategoryShare {
-  name: Text,
-  found: Size = 0,
-  remaining: Size = 0,
-  has_overlap: Bool = false,
-}
 
 // The findings are those that count in this group, after duplicates are merged.
 pub fn Comparison.new(group: Group, findings: [Finding], worth: Threshold) -> Comparison {
@@ -43,16 +36,12 @@ pub fn Comparison.new(group: Group, findings: [Finding], worth: Threshold) -> Co
 
   audit = audit_of(group, findings)
   estimate = estimate_of(audit, group.auditors, worth)
-  shares = match estimate {
-    some(offered) => with_shares(offered.figures.categories, offered.figures.shares)
-    none => {
-      // There's no overlap here, and no remainder to share, so it doesn't matter who found what.
-      listed = categories.tabulate(audit, group.pages, finders: Map())
-      with_shares(listed, List.filled(listed.size, 0))
-    }
+  listed = match estimate {
+    some(own) => own.figures.categories
+    none => categories.without_estimate(audit, group.pages)
   }
 
-  Comparison { group, defects: audit.defects(), estimate, categories: shares }
+  Comparison { group, defects: audit.defects(), estimate, categories: listed }
 }
 
 pub spec fn has_overlap(group: Group, findings: [Finding]) -> Bool {
@@ -85,13 +74,6 @@ fn estimate_of(audit: Audit, auditors: Set<Text>, worth: Threshold) -> GroupEsti
   analyzed = Analysis(audit, auditors, worth)
   :estimated(figures) = analyzed.outcome else return none
   GroupEstimate { overlap: analyzed.overlap, figures }
-}
-
-fn with_shares(listed: [Category], shares: [Int]) -> List<CategoryShare> {
-  List.filled_by(listed.size, at => {
-    Category { name, found, has_overlap, .. } = listed[at]
-    CategoryShare { name, found, remaining: shares[at], has_overlap }
-  })
 }
 
 // What this group adds to the site's remainder.

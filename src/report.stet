@@ -2,7 +2,6 @@
 import ./advice { Forecast, ReasonedVerdict, Threshold }
 import ./analysis { Analysis, Conclusions }
 import ./audit { Audit }
-import ./categories { Category }
 import ./estimate { Estimate, NoEstimate }
 import ./estimators
 import ./interval { Interval }
@@ -25,7 +24,9 @@ pub fn write(submitted: Audit, compared: Set<Text>, worth: Threshold) -> Text {
     :no_estimate(reason) => no_estimate_sections(reason, compared.size)
     :estimated(figures) => [
       estimate_section(figures.estimate, figures.range, overlap),
-      category_section(figures.categories, figures.shares),
+      wording.category_section(figures.categories, ["Found", "Once", "Twice"], category => {
+        [category.found, category.once(), category.twice]
+      }),
       advice_section(figures, overlap, worth, analyzed.pages_left_out()),
     ]
   }
@@ -145,18 +146,6 @@ fn estimator_table(overlap: Overlap) -> Text {
   ]
 
   grid(rows, 1)
-}
-
-fn category_section(listed: [Category], shares: [Int]) -> Text {
-  var rows: List<List<Text>> = [["Category", "Found", "Once", "Twice", "Remaining"]]
-  for at, category in listed {
-    counts = [category.found, category.once(), category.twice, shares[at]]
-    var row: List<Text> = [category.name] + counts.map(count => "{count}")
-    if not category.has_overlap { row.push(wording.guess_remark) }
-    rows.push(row)
-  }
-
-  section("Likely remainder by category", [grid(rows, 4), wording.zero_share_note(shares)])
 }
 
 fn advice_section(

@@ -1,5 +1,6 @@
 // Adds the groups' estimates up to one for the whole site.
-import ./comparison { CategoryShare, Comparison }
+import ./categories { Category }
+import ./comparison { Comparison }
 import ./interval { Interval }
 import ./names { sorted_by_name }
 
@@ -8,7 +9,7 @@ pub data SiteEstimate {
   remaining: Size,   // The sum of the groups' remainders.
   range: Interval?,  // There's none if the total is only a minimum.
   is_thin: Bool,     // Whether the overlap is thin in any estimated group.
-  categories: List<CategoryShare>,
+  categories: List<Category>,
 }
 
 pub fn add_up(comparisons: [Comparison]) -> SiteEstimate? {
@@ -37,20 +38,22 @@ pub fn add_up(comparisons: [Comparison]) -> SiteEstimate? {
       none
     },
     is_thin: estimates.any(estimate => estimate.overlap.is_thin()),
-    categories: by_category(comparisons.flat_map(comparison => comparison.categories)),
+    categories: by_category(comparisons),
   }
 }
 
 pub fn SiteEstimate.total(self) -> Int { @found + @remaining }
 
-// One entry for each category, sorted by name.
-fn by_category(shares: [CategoryShare]) -> List<CategoryShare> {
-  var by_name = Map<Text, CategoryShare>()
-  for share in shares {
-    edit sum = by_name.get_or_insert(share.name, CategoryShare { name: share.name })
-    sum.found += share.found
-    sum.remaining += share.remaining
-    if share.has_overlap { sum.has_overlap = true }
+// Each category's sum over the groups, sorted by name.
+fn by_category(comparisons: [Comparison]) -> List<Category> {
+  var by_name = Map<Text, Category>()
+  for comparison in comparisons {
+    for category in comparison.categories {
+      edit sum = by_name.get_or_insert(category.name, Category { name: category.name })
+      sum.found += category.found
+      sum.remaining += category.remaining
+      if category.has_overlap { sum.has_overlap = true }
+    }
   }
 
   sorted_by_name(by_name.values(), category => category.name)

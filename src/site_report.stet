@@ -1,7 +1,7 @@
 // Words the report on the whole site, for --site.
 import ./advice { Threshold }
 import ./audit { Audit }
-import ./comparison { CategoryShare, Comparison }
+import ./comparison { Comparison }
 import ./layout { grid, paragraph, section, stack }
 import ./reviews { Review }
 import ./site { Site }
@@ -16,7 +16,11 @@ pub fn write(submitted: Audit, compared: Set<Text>, worth: Threshold) -> Text {
     wording.warning_section(warnings.on_site(submitted, site)),
     group_section(site.comparisons),
     section("Estimate for the whole site", estimate_blocks(site.estimate)),
-    if site.estimate is some(estimate) { category_section(estimate.categories) } else { "" },
+    if site.estimate is some(estimate) {
+      wording.category_section(estimate.categories, ["Found"], category => [category.found])
+    } else {
+      ""
+    },
     advice_section(site, worth),
     section("Where to look next", site.next.map(review => review_paragraph(review))),
   ])
@@ -70,18 +74,6 @@ fn estimate_blocks(offered: SiteEstimate?) -> List<Text> {
     wording.thin_overlap_note(estimate.is_thin),
     if estimate.range is none { minimum } else { "" },
   ]
-}
-
-fn category_section(categories: [CategoryShare]) -> Text {
-  var rows: List<List<Text>> = [["Category", "Found", "Remaining"]]
-  for category in categories {
-    var row: List<Text> = [category.name, "{category.found}", "{category.remaining}"]
-    if not category.has_overlap { row.push(wording.guess_remark) }
-    rows.push(row)
-  }
-
-  shares = categories.map(category => category.remaining)
-  section("Likely remainder by category", [grid(rows, 2), wording.zero_share_note(shares)])
 }
 
 fn advice_section(site: Site, worth: Threshold) -> Text {

@@ -1,6 +1,7 @@
 // The sentences and blocks that more than one output prints. The two reports and the line take them
 // from here, and nothing from each other.
 import ./advice { Forecast, Threshold, Verdict }
+import ./categories { Category }
 import ./interval { Interval }
 import ./layout { grid, paragraph, section, stack }
 
@@ -30,11 +31,25 @@ pub fn thin_overlap_note(is_thin: Bool) -> Text {
   paragraph(thin_overlap)
 }
 
-pub const guess_remark = "(a guess: no overlap)"
+// Between each category's name and its share come the counts that these headings name.
+pub fn category_section(
+  categories: [Category],
+  headings: [Text],
+  counts: fn(Category) -> List<Size>,
+) -> Text {
+  var rows: List<List<Text>> = [["Category"] + headings + ["Remaining"]]
+  for category in categories {
+    figures = counts(category) + [category.remaining]
+    var row: List<Text> = [category.name] + figures.map(figure => "{figure}")
+    if not category.has_overlap { row.push("(a guess: no overlap)") }
+    rows.push(row)
+  }
 
-pub fn zero_share_note(shares: [Int]) -> Text {
-  if not shares.has(0) { return "" }
-  paragraph("Shares are rounded, so a 0 doesn't mean that a category is clear.")
+  caution = paragraph("Shares are rounded, so a 0 doesn't mean that a category is clear.")
+  section("Likely remainder by category", [
+    grid(rows, headings.size + 1),
+    if categories.any(category => category.remaining == 0) { caution } else { "" },
+  ])
 }
 
 // A proviso goes at the end of the sentence, so it starts with a comma.

@@ -83,9 +83,7 @@ fn figures_of(audit: Audit, auditors: [Text], worth: Threshold) -> ModelFigures?
     says_stop: own.verdict is :not_worthwhile,
     tenths: Yield(overlap, own.estimate.remaining).tenths,
     top_tenths: Yield(overlap, own.range.high).tenths,
-    shares: Map.of_pairs(
-      List.filled_by(own.shares.size, at => (own.categories[at].name, own.shares[at]))
-    ),
+    shares: Map.of(own.categories, category => (category.name, category.remaining)),
   }
 }
 
