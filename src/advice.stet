@@ -11,7 +11,7 @@ pub type Verdict = worthwhile | unclear | not_worthwhile
 
 // The verdict on one comparison, which also says why it's unclear.
 pub type ReasonedVerdict = worthwhile | unclear(Doubt) | not_worthwhile
-pub type Doubt = overtaken | thin_overlap | wide_range | many_remain
+pub type Doubt = minimum | thin_overlap | wide_range | many_remain
 
 pub fn ReasonedVerdict.without_reason(self) -> Verdict {
   match self {
@@ -35,7 +35,7 @@ pub fn verdict(
   // A client is told to stop exactly when the evidence is sound, a review wouldn't pay even at the
   // top of the range, and few defects remain. If many do, they're told that instead.
   spec would_not_pay = overlap.recaptures >= 7
-    and (estimate.found_by_others == 0 or estimate.remaining > 0)
+    and not estimate.is_minimum()
     and not reaches(overlap, estimate.remaining, worth)
     and not reaches(overlap, range.high, worth)
   spec few_remain = estimate.remaining < worth or 4 * estimate.remaining <= estimate.found
@@ -43,7 +43,7 @@ pub fn verdict(
   claim (result is :unclear(:many_remain)) == (would_not_pay and not few_remain)
 
   if Yield(overlap, estimate.remaining).whole() >= worth { return :worthwhile }
-  if estimate.is_overtaken() { return :unclear(:overtaken) }
+  if estimate.is_minimum() { return :unclear(:minimum) }
   if overlap.is_thin() { return :unclear(:thin_overlap) }
   if Yield(overlap, range.high).whole() >= worth { return :unclear(:wide_range) }
 

@@ -30,7 +30,7 @@ test "full agreement ends the reviews, unless it rests on too little or others f
   expect verdict_for(overlap_of([0, 0], twice: 7), 0, worth: 1) == :not_worthwhile
   expect verdict_for(overlap_of([0, 0], twice: 6), 0, worth: 1) == :unclear(:thin_overlap)
   expect verdict_for(overlap_of([0, 0], twice: 7), 0, worth: 1, found_by_others: 1)
-    == :unclear(:overtaken)
+    == :unclear(:minimum)
 }
 
 test "a weak auditor who adds nothing to an expert's list doesn't end the reviews" {

@@ -34,7 +34,7 @@ pub fn of_shared_pages(submitted: Audit, compared: Set<Text>, worth: Threshold) 
     result.figures is some(figures)
       and figures.remaining == own.estimate.remaining
       and figures.total == own.estimate.total_with_other_pages()
-      and figures.is_minimum == (own.estimate.found_by_others > 0 and own.estimate.remaining == 0)
+      and figures.is_minimum == own.estimate.is_minimum()
       and (result.verdict is :worthwhile) == (own.verdict is :worthwhile)
       and (result.verdict is :not_worthwhile) == (own.verdict is :not_worthwhile)
   }
@@ -55,7 +55,7 @@ pub fn of_shared_pages(submitted: Audit, compared: Set<Text>, worth: Threshold) 
     figures: Figures {
       remaining: estimate.remaining,
       total: estimate.total_with_other_pages(),  // The shared pages' total could be below `found`.
-      is_minimum: estimate.is_overtaken(),
+      is_minimum: estimate.is_minimum(),
       is_thin: analyzed.overlap.is_thin(),
     },
     verdict: conclusions.verdict.without_reason(),
@@ -70,7 +70,7 @@ pub fn of_site(submitted: Audit, compared: Set<Text>, worth: Threshold) -> Brief
     result.verdict == full.verdict and match (result.figures, full.estimate) {
       (some(figures), some(own)) => figures.remaining == own.remaining
         and figures.total == own.total()
-        and figures.is_minimum == (own.range is none)
+        and figures.is_minimum == own.is_minimum()
       (none, none) => true
       else => false
     }
@@ -82,7 +82,7 @@ pub fn of_site(submitted: Audit, compared: Set<Text>, worth: Threshold) -> Brief
     figures: site.estimate.map(estimate => Figures {
       remaining: estimate.remaining,
       total: estimate.total(),
-      is_minimum: estimate.range is none,
+      is_minimum: estimate.is_minimum(),
       is_thin: estimate.is_thin,
     }),
     verdict: site.verdict,

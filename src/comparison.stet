@@ -28,9 +28,9 @@ pub fn Comparison.new(group: Group, findings: [Finding], worth: Threshold) -> Co
   claim if result.estimate is some(own) { own.overlap.alone.size == group.auditors.size }
   claim (result.estimate is not none) == has_overlap(group, findings)
 
-  // A group is only told to stop on a full estimate, and never while much of it remains.
+  // A group is never told to stop on a mere minimum, or while much of it remains.
   claim if result.estimate is some(own) and own.figures.verdict is :not_worthwhile {
-    result.has_full_estimate()
+    not result.is_minimum()
       and (own.remaining() < worth or 5 * own.remaining() <= own.figures.estimate.total())
   }
 
@@ -81,12 +81,20 @@ pub fn Comparison.remaining(self) -> Size {
   if @estimate is some(estimate) { estimate.remaining() } else { 0 }
 }
 
-pub fn Comparison.has_full_estimate(self) -> Bool {
+// Whether what this group adds to the site's total is only a minimum. It is if its estimate is, or
+// if it has none and so adds just what was found. Otherwise the report calls its estimate "full".
+pub fn Comparison.is_minimum(self) -> Bool {
   claim result
-    == (@estimate is some(own)
-      and (own.figures.estimate.found_by_others == 0 or own.figures.estimate.remaining > 0))
+    == (@estimate is none or (@estimate is some(own) and own.figures.estimate.is_minimum()))
 
-  @estimate is some(estimate) and estimate.is_full()
+  estimate = @estimate else return true
+  estimate.figures.estimate.is_minimum()
+}
+
+// There's no forecast from a mere minimum.
+pub fn Comparison.forecast(self) -> Forecast? {
+  if @is_minimum() { return none }
+  @estimate.map(own => Forecast(own.figures.estimate, own.figures.range, own.overlap))
 }
 
 pub fn Comparison.says_stop(self) -> Bool {
@@ -94,10 +102,3 @@ pub fn Comparison.says_stop(self) -> Bool {
 }
 
 pub fn GroupEstimate.remaining(self) -> Size { @figures.estimate.remaining }
-
-// An estimate is full unless it's only a minimum.
-pub fn GroupEstimate.is_full(self) -> Bool { not @figures.estimate.is_overtaken() }
-
-pub fn GroupEstimate.forecast(self) -> Forecast {
-  Forecast(@figures.estimate, @figures.range, @overlap)
-}

@@ -44,9 +44,14 @@ pub fn Estimate.new(audit: Audit, sample: Sample) -> Estimate {
   Estimate { found, found_by_others, remaining, found_on_all_pages: audit.defects().size }
 }
 
-// Whether other auditors have found all that the compared ones are thought to have missed. The
-// total is then only a minimum, and a remainder of 0 doesn't mean that the pages are clean.
-pub fn Estimate.is_overtaken(self) -> Bool { @found_by_others > 0 and @remaining == 0 }
+// Whether the total is only a minimum, since other auditors have found all that the compared ones
+// are thought to have missed. A remainder of 0 then doesn't mean that the pages are clean.
+pub fn Estimate.is_minimum(self) -> Bool {
+  // Other claims call this, so a slip here mustn't be able to change what they mean.
+  claim result == (@found_by_others > 0 and @remaining == 0)
+
+  @found_by_others > 0 and @remaining == 0
+}
 
 pub fn Estimate.total(self) -> Int { @found + @remaining }
 

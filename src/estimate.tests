@@ -25,10 +25,10 @@ test "what an auditor outside the comparison found isn't remaining, and is in th
   findings: List<Str> = ["ann / both", "bob / both", "ann / a1", "ann / a2", "bob / b1", "bob / b2"]
   lowered = estimate_of(checked, findings + ["cy / a1", "cy / c1", "cy /b c2"])
   expect lowered == Estimate { found: 6, found_by_others: 1, remaining: 1, found_on_all_pages: 7 }
-  expect not lowered.is_overtaken()
+  expect not lowered.is_minimum()
 
-  overtaken = estimate_of(checked, findings + ["cy / c1", "cy / c2", "cy / c3"])
-  expect overtaken.total() == 8 and overtaken.is_overtaken()
+  used_up = estimate_of(checked, findings + ["cy / c1", "cy / c2", "cy / c3"])
+  expect used_up.total() == 8 and used_up.is_minimum()
 }
 
 test "without overlap, the report says why there's no total" with scenarios {

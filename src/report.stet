@@ -105,7 +105,7 @@ fn no_estimate_sections(reason: NoEstimate, auditor_count: Size) -> List<Text> {
 }
 
 fn estimate_section(estimate: Estimate, range: Interval, overlap: Overlap) -> Text {
-  shown_range: Interval? = if estimate.is_overtaken() { none } else { range }
+  shown_range: Interval? = if estimate.is_minimum() { none } else { range }
   section("Estimate for the shared pages", [
     wording.totals(estimate.found, estimate.remaining, estimate.total(), shown_range),
     wording.thin_overlap_note(overlap.is_thin()),
@@ -117,7 +117,7 @@ fn estimate_section(estimate: Estimate, range: Interval, overlap: Overlap) -> Te
 
 fn other_auditors_note(estimate: Estimate) -> Text {
   if estimate.found_by_others == 0 { return "" }
-  effect = if estimate.is_overtaken() {
+  effect = if estimate.is_minimum() {
     "That uses up the estimated remainder, so the total is only a minimum."
   } else {
     "The remainder has been lowered to match."
@@ -163,7 +163,7 @@ fn advice_section(
     } else {
       ""
     },
-    if estimate.is_overtaken() {
+    if estimate.is_minimum() {
       ""
     } else {
       wording.forecast_note(forecast, worth, "the shared pages", "the range")
@@ -175,7 +175,7 @@ fn verdict_with_reason(verdict: ReasonedVerdict) -> Text {
   sentence = wording.verdict_sentence(verdict.without_reason())
   match verdict {
     :worthwhile | :not_worthwhile => sentence
-    :unclear(:overtaken) => "{sentence} Compare all of the auditors to find out."
+    :unclear(:minimum) => "{sentence} Compare all of the auditors to find out."
     :unclear(:thin_overlap) => "{sentence} The overlap is too thin to rule it out."
     :unclear(:many_remain) => "{sentence} Over a fifth of the defects likely remain."
     :unclear(:wide_range) => {

@@ -6,7 +6,7 @@ import ./groups { Group }
 
 pub data Review {
   group: Group,
-  expected: Yield?,       // It's unknown without a full estimate.
+  expected: Yield?,       // It's unknown if the group's total is only a minimum.
   auditor: Text? = none,  // There's none to send if all the compared auditors are in the group.
 }
 
@@ -27,8 +27,8 @@ pub fn plan(comparisons: [Comparison], audit: Audit, compared: Set<Text>) -> Lis
 fn by_urgency(comparisons: [Comparison]) -> List<Review> {
   var unknown = List<Review>(), known = List<(Group, Yield)>()
   for comparison in comparisons {
-    if comparison.estimate is some(estimate) and estimate.is_full() {
-      known.push((comparison.group, estimate.forecast().likely))
+    if comparison.forecast() is some(forecast) {
+      known.push((comparison.group, forecast.likely))
     } else {
       unknown.push(Review { group: comparison.group, expected: none })
     }

@@ -81,13 +81,13 @@ pub fn Site.new(submitted: Audit, compared: Set<Text>, worth: Threshold) -> Site
     )
   }
 
-  // It's a minimum, with no range, exactly when some group lacks a full estimate.
-  spec is_full = every comparison in result.comparisons { comparison.has_full_estimate() }
-  claim if result.estimate is some(site) { (site.range is not none) == is_full }
+  // It's only a minimum, with no range, exactly when some group's total is.
+  spec is_minimum = any comparison in result.comparisons { comparison.is_minimum() }
+  claim if result.estimate is some(site) { site.is_minimum() == is_minimum }
 
   // Nobody is told to stop then, or while much remains on the site or in any one group.
   claim if result.verdict is :not_worthwhile {
-    is_full
+    not is_minimum
       and result.estimate is some(site)
       and (site.remaining < worth or 5 * site.remaining <= site.total())
       and every comparison in result.comparisons {

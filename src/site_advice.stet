@@ -3,15 +3,13 @@ import ./advice { Forecast, Threshold, Verdict, Yield }
 import ./comparison { Comparison }
 import ./site_estimate { SiteEstimate }
 
-// What one more auditor should find on the pages that have a full estimate, if there are any.
+// Adds up the groups' forecasts, if any has one.
 pub fn forecast(comparisons: [Comparison]) -> Forecast? {
-  full = comparisons
-    .filter(comparison => comparison.has_full_estimate())
-    .filter_map(comparison => comparison.estimate.map(estimate => estimate.forecast()))
-  if full.is_empty() { return none }
+  forecasts = comparisons.filter_map(comparison => comparison.forecast())
+  if forecasts.is_empty() { return none }
   Forecast {
-    likely: Yield.sum(full.map(each => each.likely)),
-    at_top: Yield.sum(full.map(each => each.at_top)),
+    likely: Yield.sum(forecasts.map(each => each.likely)),
+    at_top: Yield.sum(forecasts.map(each => each.at_top)),
   }
 }
 

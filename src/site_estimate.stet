@@ -18,8 +18,7 @@ pub fn add_up(comparisons: [Comparison]) -> SiteEstimate? {
     site.found == comparisons.sum(comparison => comparison.defects.size)
       and site.remaining
         == comparisons.sum(comparison => comparison.estimate?.figures.estimate.remaining else 0)
-      and (site.range is not none)
-        == every comparison in comparisons { comparison.has_full_estimate() }
+      and site.is_minimum() == any comparison in comparisons { comparison.is_minimum() }
   }
 
   estimates = comparisons.filter_map(comparison => comparison.estimate)
@@ -28,14 +27,14 @@ pub fn add_up(comparisons: [Comparison]) -> SiteEstimate? {
   remaining = comparisons.sum(comparison => comparison.remaining())
   below = combined(estimates.map(estimate => estimate.remaining() - estimate.figures.range.low))
   above = combined(estimates.map(estimate => estimate.figures.range.high - estimate.remaining()))
-  is_full = comparisons.all(comparison => comparison.has_full_estimate())
+  is_minimum = comparisons.any(comparison => comparison.is_minimum())
   SiteEstimate {
     found: comparisons.sum(comparison => comparison.defects.size),
     remaining,
-    range: if is_full {
-      Interval { low: remaining - below, high: remaining + above }
-    } else {
+    range: if is_minimum {
       none
+    } else {
+      Interval { low: remaining - below, high: remaining + above }
     },
     is_thin: estimates.any(estimate => estimate.overlap.is_thin()),
     categories: by_category(comparisons),
@@ -43,6 +42,13 @@ pub fn add_up(comparisons: [Comparison]) -> SiteEstimate? {
 }
 
 pub fn SiteEstimate.total(self) -> Int { @found + @remaining }
+
+// Whether the total is only a minimum, as it is if any group's is.
+pub fn SiteEstimate.is_minimum(self) -> Bool {
+  claim result == (@range is none)
+
+  @range is none
+}
 
 // Each category's sum over the groups, sorted by name.
 fn by_category(comparisons: [Comparison]) -> List<Category> {

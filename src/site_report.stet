@@ -61,7 +61,12 @@ fn remainder_cells(comparison: Comparison) -> (Text, Text) {
   if comparison.group.auditors.size < 2 { return ("-", "(needs two auditors)") }
   estimate = comparison.estimate else return ("-", "(no overlap)")
   range = estimate.figures.range
-  remark: Text = if estimate.is_full() { "(about {range.low} to {range.high})" } else { "or more" }
+  remark: Text = if comparison.is_minimum() {
+    "or more"
+  } else {
+    "(about {range.low} to {range.high})"
+  }
+
   ("{estimate.remaining()}", remark)
 }
 
@@ -72,7 +77,7 @@ fn estimate_blocks(offered: SiteEstimate?) -> List<Text> {
   [
     wording.totals(estimate.found, estimate.remaining, estimate.total(), estimate.range),
     wording.thin_overlap_note(estimate.is_thin),
-    if estimate.range is none { minimum } else { "" },
+    if estimate.is_minimum() { minimum } else { "" },
   ]
 }
 

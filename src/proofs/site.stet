@@ -15,7 +15,7 @@ spec fn is_sound(comparison: Comparison, worth: Int) -> Bool {
   estimate = own.figures.estimate
   own.overlap.alone.size == comparison.group.auditors.size
     and (own.figures.verdict is not :not_worthwhile
-      or ((estimate.found_by_others == 0 or estimate.remaining > 0)
+      or (not estimate.is_minimum()
         and (estimate.remaining < worth or 4 * estimate.remaining <= estimate.found)))
 }
 

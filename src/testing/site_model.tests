@@ -18,7 +18,7 @@ pub data ModelFigures {
   remaining: Int,
   low: Int,
   high: Int,
-  is_full: Bool,
+  is_minimum: Bool,
   is_thin: Bool,
   says_stop: Bool,
   tenths: Int,
@@ -78,7 +78,7 @@ fn figures_of(audit: Audit, auditors: [Text], worth: Threshold) -> ModelFigures?
     remaining: own.estimate.remaining,
     low: own.range.low,
     high: own.range.high,
-    is_full: own.estimate.found_by_others == 0 or own.estimate.remaining > 0,
+    is_minimum: own.estimate.found_by_others > 0 and own.estimate.remaining == 0,
     is_thin: overlap.recaptures < 7,
     says_stop: own.verdict is :not_worthwhile,
     tenths: Yield(overlap, own.estimate.remaining).tenths,
@@ -88,13 +88,13 @@ fn figures_of(audit: Audit, auditors: [Text], worth: Threshold) -> ModelFigures?
 }
 
 fn ModelGroup.full(self) -> ModelFigures? {
-  if @figures is some(figures) and figures.is_full { figures } else { none }
+  if @figures is some(figures) and not figures.is_minimum { figures } else { none }
 }
 
 pub fn ModelGroup.row(self) -> Text {
   remainder: Text = match @figures {
     none => if @auditors.size < 2 { "- (needs two auditors)" } else { "- (no overlap)" }
-    some(own) if own.is_full => "{own.remaining} (about {own.low} to {own.high})"
+    some(own) if not own.is_minimum => "{own.remaining} (about {own.low} to {own.high})"
     some(own) => "{own.remaining} or more"
   }
 
