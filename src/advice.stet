@@ -38,21 +38,29 @@ pub fn verdict(
     and not estimate.is_minimum()
     and not reaches(overlap, estimate.remaining, worth)
     and not reaches(overlap, range.high, worth)
-  spec few_remain = estimate.remaining < worth or 4 * estimate.remaining <= estimate.found
-  claim (result is :not_worthwhile) == (would_not_pay and few_remain)
-  claim (result is :unclear(:many_remain)) == (would_not_pay and not few_remain)
+  spec are_few = few_remain(estimate.found, estimate.remaining, worth)
+  claim (result is :not_worthwhile) == (would_not_pay and are_few)
+  claim (result is :unclear(:many_remain)) == (would_not_pay and not are_few)
 
   if Yield(overlap, estimate.remaining).whole() >= worth { return :worthwhile }
   if estimate.is_minimum() { return :unclear(:minimum) }
   if overlap.is_thin() { return :unclear(:thin_overlap) }
   if Yield(overlap, range.high).whole() >= worth { return :unclear(:wide_range) }
-
-  // With many weak auditors, one more finds little however much is left.
-  if estimate.remaining >= worth and 5 * estimate.remaining > estimate.total() {
-    return :unclear(:many_remain)
-  }
-
+  if many_remain(estimate.found, estimate.remaining, worth) { return :unclear(:many_remain) }
   :not_worthwhile
+}
+
+// The rule of a fifth: nobody is told to stop while the remainder is at least `worth`, and over a
+// fifth of the total. With many weak auditors, one more finds little however much is left.
+pub fn many_remain(found: Size, remaining: Size, worth: Threshold) -> Bool {
+  claim result == not few_remain(found, remaining, worth)
+
+  remaining >= worth and 5 * remaining > found + remaining
+}
+
+// The same rule, as every claim states it. Keep it apart from `many_remain`, which it checks.
+pub spec fn few_remain(found: Int, remaining: Int, worth: Int) -> Bool {
+  remaining < worth or 5 * remaining <= found + remaining
 }
 
 // The yield of another review, and what it would be if the remainder were at the top of its range.

@@ -1,5 +1,5 @@
 // Works out the figures that the report is made from, starting with the audit as it was handed in.
-import ./advice { ReasonedVerdict, Threshold, verdict }
+import ./advice { ReasonedVerdict, Threshold, few_remain, verdict }
 import ./audit { Audit, Finding, is_page }
 import ./categories { Category, share_remainder, tabulate }
 import ./census
@@ -91,7 +91,7 @@ pub fn Analysis.new(submitted: Audit, compared: Set<Text>, worth: Threshold) -> 
 
   // Nobody is told to stop while the remainder is at least `worth`, and over a fifth of the total.
   claim if result.outcome is :estimated(figures) and figures.verdict is :not_worthwhile {
-    figures.estimate.remaining < worth or 5 * figures.estimate.remaining <= figures.estimate.total()
+    few_remain(figures.estimate.found, figures.estimate.remaining, worth)
   }
 
   merged = duplicates.merge(submitted)

@@ -1,5 +1,5 @@
 // Estimates one group of pages, as a comparison of its own.
-import ./advice { Forecast, Threshold }
+import ./advice { Forecast, Threshold, few_remain }
 import ./analysis { Analysis, Conclusions }
 import ./audit { Audit, Finding }
 import ./categories { Category }
@@ -31,7 +31,7 @@ pub fn Comparison.new(group: Group, findings: [Finding], worth: Threshold) -> Co
   // A group is never told to stop on a mere minimum, or while much of it remains.
   claim if result.estimate is some(own) and own.figures.verdict is :not_worthwhile {
     not result.is_minimum()
-      and (own.remaining() < worth or 5 * own.remaining() <= own.figures.estimate.total())
+      and few_remain(own.figures.estimate.found, own.figures.estimate.remaining, worth)
   }
 
   audit = audit_of(group, findings)

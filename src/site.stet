@@ -1,5 +1,5 @@
 // Works out the figures for the whole site, starting with the audit as it was handed in.
-import ./advice { Forecast, Threshold, Verdict }
+import ./advice { Forecast, Threshold, Verdict, few_remain }
 import ./analysis
 import ./audit { Audit, Finding, is_page }
 import ./census
@@ -89,10 +89,10 @@ pub fn Site.new(submitted: Audit, compared: Set<Text>, worth: Threshold) -> Site
   claim if result.verdict is :not_worthwhile {
     not is_minimum
       and result.estimate is some(site)
-      and (site.remaining < worth or 5 * site.remaining <= site.total())
+      and few_remain(site.found, site.remaining, worth)
       and every comparison in result.comparisons {
         comparison.estimate is some(own)
-          and (own.remaining() < worth or 5 * own.remaining() <= own.figures.estimate.total())
+          and few_remain(own.figures.estimate.found, own.figures.estimate.remaining, worth)
       }
   }
 

@@ -1,5 +1,5 @@
 // Decides whether another review of the whole site is worthwhile.
-import ./advice { Forecast, Threshold, Verdict, Yield }
+import ./advice { Forecast, Threshold, Verdict, Yield, few_remain, many_remain }
 import ./comparison { Comparison }
 import ./site_estimate { SiteEstimate }
 
@@ -26,7 +26,7 @@ pub fn verdict(
       and yields is some(sums)
       and sums.likely.tenths < 10 * worth
       and sums.at_top.tenths < 10 * worth
-      and (site.remaining < worth or 4 * site.remaining <= site.found)
+      and few_remain(site.found, site.remaining, worth)
       and every comparison in comparisons {
         comparison.estimate is some(own) and own.figures.verdict is :not_worthwhile
       })
@@ -37,6 +37,6 @@ pub fn verdict(
 
   // Groups that each have little left can still add up to a lot.
   if expected.at_top.whole() >= worth { return :unclear }
-  if site.remaining >= worth and 5 * site.remaining > site.total() { return :unclear }
+  if many_remain(site.found, site.remaining, worth) { return :unclear }
   :not_worthwhile
 }

@@ -15,8 +15,7 @@ spec fn is_sound(comparison: Comparison, worth: Int) -> Bool {
   estimate = own.figures.estimate
   own.overlap.alone.size == comparison.group.auditors.size
     and (own.figures.verdict is not :not_worthwhile
-      or (not estimate.is_minimum()
-        and (estimate.remaining < worth or 4 * estimate.remaining <= estimate.found)))
+      or (not estimate.is_minimum() and few_remain(estimate.found, estimate.remaining, worth)))
 }
 
 proof fn auditors_checked_their_pages(groups: [Group], audit: Audit, compared: Set<Text>) {
