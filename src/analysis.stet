@@ -125,7 +125,7 @@ pub spec fn is_tally(overlap: Overlap, audit: Audit, compared: Set<Text>) -> Boo
 }
 
 fn conclude(merged: Audit, sample: Sample, overlap: Overlap, worth: Threshold) -> Outcome {
-  estimate = Estimate(merged, sample) catch reason { return :no_estimate(reason) }
+  estimate = Estimate(merged, sample.pages, overlap) catch reason { return :no_estimate(reason) }
   range = Interval(estimate, overlap)
   :estimated(Conclusions {
     estimate,

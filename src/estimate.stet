@@ -2,7 +2,6 @@
 import ./audit { Audit }
 import ./estimators
 import ./overlap { Overlap }
-import ./sample { Sample }
 
 pub data Estimate {
   found: Size,               // Distinct defects that anyone found on the shared pages.
@@ -13,30 +12,25 @@ pub data Estimate {
 
 pub type NoEstimate = no_shared_pages | nothing_found | only_others_found | no_overlap
 
-pub fn Estimate.new(audit: Audit, sample: Sample) -> Estimate {
+// `overlap` is that of the compared auditors on these pages.
+pub fn Estimate.new(audit: Audit, pages: Set<Text>, overlap: Overlap) -> Estimate {
   // There's an estimate exactly when two auditors found the same defect.
-  claim succeeds == any _, found_by in sample.finders { found_by.size >= 2 }
-  claim if fails NoEstimate.nothing_found { audit.defects_on(sample.pages).is_empty() }
-
-  // No total is below what was found, by the compared auditors or by anyone else.
-  claim if succeeds { result.total() >= sample.finders.size }
-  claim if succeeds { result.total() >= audit.defects_on(sample.pages).size }
-  claim if succeeds { result.total_with_other_pages() >= audit.defects().size }
+  claim succeeds == overlap.exists()
+  claim if fails NoEstimate.nothing_found { audit.defects_on(pages).is_empty() }
 
   claim if succeeds {
-    result.found == audit.defects_on(sample.pages).size
-      and result.found_by_others == result.found - sample.finders.size
+    result.found == audit.defects_on(pages).size
+      and result.found_by_others == result.found - overlap.found
       and result.found_on_all_pages == audit.defects().size
   }
 
   // The remainder is the main estimator's answer, less what others have already found.
   claim if succeeds {
-    result.remaining == max(estimators.unequal_skill(Overlap(sample)) - result.found_by_others, 0)
+    result.remaining == max(estimators.unequal_skill(overlap) - result.found_by_others, 0)
   }
 
-  overlap = Overlap(sample)
-  found = audit.defects_on(sample.pages).size
-  if not overlap.exists() { fail why_none(sample, found) }
+  found = audit.defects_on(pages).size
+  if not overlap.exists() { fail why_none(pages, found, overlap) }
 
   // The estimator counts what the compared auditors missed, and others may have found some of that.
   found_by_others = found - overlap.found
@@ -57,8 +51,8 @@ pub fn Estimate.total(self) -> Int { @found + @remaining }
 
 pub fn Estimate.total_with_other_pages(self) -> Int { @found_on_all_pages + @remaining }
 
-fn why_none(sample: Sample, found: Size) -> NoEstimate {
-  if sample.pages.is_empty() { return :no_shared_pages }
+fn why_none(pages: Set<Text>, found: Size, overlap: Overlap) -> NoEstimate {
+  if pages.is_empty() { return :no_shared_pages }
   if found == 0 { return :nothing_found }
-  if sample.finders.is_empty() { :only_others_found } else { :no_overlap }
+  if overlap.found == 0 { :only_others_found } else { :no_overlap }
 }

@@ -1,10 +1,12 @@
 import server/scenarios
+import ./sample { Sample }
 import ./testing/audits { audit_of, set_of, two_auditors }
 import ./testing/command { run_on, run_with_outsider, says, with_tool }
 
 fn estimate_of(checked: [Str], findings: [Str]) -> Estimate {
   audit = audit_of(checked, findings)
-  Estimate(audit, Sample(audit, set_of("ann bob")))
+  sample = Sample(audit, set_of("ann bob"))
+  Estimate(audit, sample.pages, Overlap(sample))
 }
 
 test "the total is what was found plus what remains" {

@@ -91,8 +91,9 @@ test "on sites with 100 planted defects, totals average 97 to 103, and 9 in 10 r
   for _ in 0..300 {
     audit = simulated_audit(edit rng, 100, skills)
     sample = Sample(audit, Set.of(audit.checked.keys()))
-    estimate = Estimate(audit, sample)
-    range = Interval(estimate, Overlap(sample))
+    overlap = Overlap(sample)
+    estimate = Estimate(audit, sample.pages, overlap)
+    range = Interval(estimate, overlap)
     sum_of_totals += estimate.total()
     if range.low <= 100 - estimate.found <= range.high { right_ranges += 1 }
   }
