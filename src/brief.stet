@@ -21,7 +21,7 @@ pub data Figures { remaining: Size, total: Int, is_minimum: Bool, is_thin: Bool 
 pub fn of_shared_pages(submitted: Audit, compared: Set<Text>, worth: Threshold) -> Brief {
   require compared.size >= 2
 
-  claim is_sound(result, submitted)
+  claim counts_every_defect(result, submitted), has_safe_verdict(result)
   claim (result.figures is not none) == census.has_overlap(submitted, compared)
 
   // No page drops out of the estimate without being counted as left out.
@@ -63,7 +63,7 @@ pub fn of_shared_pages(submitted: Audit, compared: Set<Text>, worth: Threshold) 
 }
 
 pub fn of_site(submitted: Audit, compared: Set<Text>, worth: Threshold) -> Brief {
-  claim is_sound(result, submitted)
+  claim counts_every_defect(result, submitted), has_safe_verdict(result)
 
   // The figures and the verdict are those that the full report is made from.
   claim if Site(submitted, compared, worth) returns full {
@@ -91,13 +91,19 @@ pub fn of_site(submitted: Audit, compared: Set<Text>, worth: Threshold) -> Brief
   }
 }
 
-// The total is never below the distinct defects handed in, and nobody is told to stop on no total
-// or a mere minimum.
-spec fn is_sound(brief: Brief, submitted: Audit) -> Bool {
+// Whether any total is the distinct defects handed in plus the remainder, and so never below them.
+spec fn counts_every_defect(brief: Brief, submitted: Audit) -> Bool {
   brief.found == census.defects(submitted).size and match brief.figures {
-    some(figures) => figures.total == brief.found + figures.remaining
-      and figures.total >= brief.found
-      and not (figures.is_minimum and brief.verdict is :not_worthwhile)
+    some(figures) =>
+      figures.total == brief.found + figures.remaining and figures.total >= brief.found
+    none => true
+  }
+}
+
+// Whether the verdict is left open with no total, and isn't to stop on a mere minimum.
+spec fn has_safe_verdict(brief: Brief) -> Bool {
+  match brief.figures {
+    some(figures) => not (figures.is_minimum and brief.verdict is :not_worthwhile)
     none => brief.verdict is :unclear
   }
 }

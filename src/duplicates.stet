@@ -2,7 +2,7 @@
 import graph
 import ./audit { Audit, Duplicate, Finding }
 
-// Returns the audit with one id for each group of duplicates.
+// Returns the audit with one id for each defect.
 pub fn merge(audit: Audit) -> Audit {
   claim identical(result.checked, audit.checked)
   claim result.findings.size == audit.findings.size
@@ -17,7 +17,8 @@ pub fn merge(audit: Audit) -> Audit {
     is_same_defect(audit.duplicates, finding.defect, result.findings[at].defect)
   }
 
-  // Findings end up with the same id if they began with it, or were declared duplicates.
+  // Findings end up with the same id if they began with it, or were declared duplicates. The next
+  // claim only covers this if `is_same_defect` is right, so this one checks that by not using it.
   claim every i, first in audit.findings {
     every j, second in audit.findings {
       if first.defect == second.defect
@@ -46,9 +47,9 @@ pub fn merge(audit: Audit) -> Audit {
     chains_stay_inside(audit.duplicates, ids)
   }
 
-  groups = Groups(audit.duplicates)
+  merged_ids = MergedIds(audit.duplicates)
   findings =
-    audit.findings.map(finding => Finding { ..finding, defect: groups.id_of(finding.defect) })
+    audit.findings.map(finding => Finding { ..finding, defect: merged_ids.id_of(finding.defect) })
   Audit { checked: audit.checked, findings, duplicates: [] }
 }
 
@@ -88,12 +89,12 @@ proof fn chains_stay_inside(duplicates: [Duplicate], ids: Set<Text>) {
   if not duplicates.is_empty() { chains_stay_inside(duplicates[..duplicates.size - 1], ids) }
 }
 
-// `leaders[i]` is the position of the id that stands for the group of the id at position i.
-type Groups { ids: Set<Text>, leaders: List<Size> }
+// `leaders[i]` is the position of the id that replaces the one at position i.
+type MergedIds { ids: Set<Text>, leaders: List<Size> }
   claim @leaders.size == @ids.size
   claim every leader in @leaders { leader < @ids.size }
 
-fn Groups.new(duplicates: [Duplicate]) -> Groups {
+fn MergedIds.new(duplicates: [Duplicate]) -> MergedIds {
   claim every pair in duplicates { result.id_of(pair.defect) == result.id_of(pair.same_as) }
   claim every id: Text { is_same_defect(duplicates, id, result.id_of(id)) }
   claim every first: Text, second: Text {
@@ -115,10 +116,10 @@ fn Groups.new(duplicates: [Duplicate]) -> Groups {
   }
 
   proof pairs_are_same(duplicates)
-  Groups { leaders: links.labels(ids.size), ids }
+  MergedIds { leaders: links.labels(ids.size), ids }
 }
 
-fn Groups.id_of(self, defect: Str) -> Text {
+fn MergedIds.id_of(self, defect: Str) -> Text {
   at = @ids.position(defect) else return defect
   @ids.key_at(@leaders[at])
 }

@@ -13,7 +13,7 @@ test "a duplicate takes the id that it's the same as" {
   expect ids_after_merging([("a", "b"), ("d", "c")]) == "b b c c"
 }
 
-test "chains, circles and repeats make one group" {
+test "chains, circles and repeats make one defect" {
   expect ids_after_merging([("a", "b"), ("c", "d"), ("a", "c")]) == "b b b b"
   expect ids_after_merging([("a", "b"), ("b", "c"), ("c", "a"), ("a", "b")]) == "b b b d"
   expect ids_after_merging([("a", "a")]) == "a b c d"

@@ -38,6 +38,15 @@ pub spec fn checked_by(audit: Audit, auditors: [Text], page: Text) -> [Text] {
   auditors.filter(auditor => audit.has_checked(auditor, page))
 }
 
+// Whether no page is in two groups.
+pub spec fn are_apart(groups: [Group]) -> Bool {
+  every i in 0..groups.size {
+    every j in 0..i {
+      every page in groups[i].pages { not groups[j].pages.has(page) }
+    }
+  }
+}
+
 spec fn are_positions(positions: Map<Text, Size>, groups: [Group]) -> Bool {
   (every page, at in positions { at < groups.size and groups[at].pages.has(page) })
     and every at, group in groups {
@@ -121,11 +130,7 @@ fn pages_by_checkers(by_page: Map<Text, List<Text>>) -> Map<List<Text>, Set<Text
 }
 
 fn page_positions(groups: [Group]) -> Map<Text, Size> {
-  proved require every i in 0..groups.size {
-    every j in 0..i {
-      every page in groups[i].pages { not groups[j].pages.has(page) }
-    }
-  }
+  proved require are_apart(groups)
 
   claim are_positions(result, groups)
 

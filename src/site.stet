@@ -6,7 +6,7 @@ import ./census
 import ./comparison { Comparison, has_overlap }
 import ./duplicates
 import ./groups {
-  Group, Grouping, are_groups, checked_by, counts, is_largest_first, is_reported_in,
+  Group, Grouping, are_apart, are_groups, checked_by, counts, is_largest_first, is_reported_in,
 }
 import ./reviews { Review }
 import ./sample { is_shared }
@@ -121,7 +121,7 @@ pub fn Site.new(submitted: Audit, compared: Set<Text>, worth: Threshold) -> Site
 
 fn compare_each(grouping: Grouping, counted: [Finding], worth: Threshold) -> List<Comparison> {
   claim are_comparisons(result, grouping.groups, counted)
-  claim every comparison in result { is_sound(comparison, worth) }
+  claim every comparison in result { keeps_group_rules(comparison, worth) }
   claim every comparison in result {
     (comparison.estimate is not none) == has_overlap(comparison.group, counted)
   }

@@ -9,8 +9,9 @@ spec fn are_comparisons(comparisons: [Comparison], groups: [Group], counted: [Fi
   }
 }
 
-// What `Comparison.new` claims of an estimate.
-spec fn is_sound(comparison: Comparison, worth: Int) -> Bool {
+// What `Comparison.new` claims of an estimate: it compares just the group's auditors, and gives no
+// advice to stop on a mere minimum or while many remain.
+spec fn keeps_group_rules(comparison: Comparison, worth: Int) -> Bool {
   own = comparison.estimate else return true
   estimate = own.figures.estimate
   own.overlap.alone.size == comparison.group.auditors.size
@@ -76,14 +77,6 @@ proof fn shared_group_is_first(groups: [Group], audit: Audit, compared: Set<Text
   require are_groups(groups, audit, compared), is_largest_first(groups), 0 <= at < groups.size
 
   claim if groups[at].auditors.keys() == compared.keys() { at == 0 }
-}
-
-spec fn are_apart(groups: [Group]) -> Bool {
-  every i in 0..groups.size {
-    every j in 0..i {
-      every page in groups[i].pages { not groups[j].pages.has(page) }
-    }
-  }
 }
 
 proof fn defects_are_placed(
