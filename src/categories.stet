@@ -51,9 +51,9 @@ fn defects_by_category(audit: Audit, pages: Set<Text>) -> Map<Text, List<Text>> 
 
   by_defect = votes(audit, pages)
   var by_name = Map<Text, List<Text>>()
-  defects = audit.defects_on(pages)
-  for defect in defects {
-    invariant by_name.values().sum(own => own.size) == defects.size - _rest.size()
+  defects = audit.defects_on(pages).into_list()
+  for at, defect in take defects {
+    invariant by_name.values().sum(own => own.size) == at
 
     name: Text = if by_defect.get(defect) is some(cast) { winner(cast) } else { uncategorized }
     by_name.get_or_insert(name, []).push(defect)
@@ -92,29 +92,34 @@ fn tally(name: Str, defects: [Text], sample: Sample) -> Category {
   category
 }
 
-type Whole = Decimal(0)
-
 // Returns the categories, each with its share in whole defects.
-pub fn share_remainder(remaining: Size, categories: [Category]) -> List<Category> {
+pub fn share_remainder(remaining: Size, take categories: List<Category>) -> List<Category> {
   require remaining == 0 or categories.any(category => category.once() > 0)
 
-  claim result.size == categories.size and result.sum(category => category.remaining) == remaining
-  claim every at, category in categories {
+  spec given = old categories
+  claim result.size == given.size and result.sum(category => category.remaining) == remaining
+  claim result.sum(category => category.found) == given.sum(category => category.found)
+  claim every at, category in given {
     identical(result[at], Category { ..category, remaining: result[at].remaining })
   }
 
   // Nothing is said to remain in a category where every find was confirmed.
-  claim every at, category in categories {
+  claim every at, category in given {
     if category.once() == 0 { result[at].remaining == 0 }
   }
 
-  if remaining == 0 {
-    return categories.map(category => Category { ..category, remaining: 0 })
-  }
+  shares = split(remaining, categories)
+  for at, edit category in categories { category.remaining = shares[at] }
+  categories
+}
 
+type Whole = Decimal(0)
+
+fn split(remaining: Size, categories: [Category]) -> List<Int> {
+  if remaining == 0 { return List.filled(categories.size, 0) }
   shares = Whole.units(remaining).split_by_weights(categories.map(category => weight(category)))
     else panic("a category with a lone find has a positive weight")
-  List.filled_by(categories.size, at => Category { ..categories[at], remaining: shares[at].units })
+  shares.map(share => share.units)
 }
 
 // Chao's ratio, in thousandths, so that a category where the auditors seldom agree gets more.
