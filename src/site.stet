@@ -83,7 +83,9 @@ pub fn Site.new(submitted: Audit, compared: Set<Text>, worth: Threshold) -> Site
 
   // It's only a minimum, with no range, exactly when some group's total is.
   spec is_minimum = any comparison in result.comparisons { comparison.is_minimum() }
-  claim if result.estimate is some(site) { site.is_minimum() == is_minimum }
+  claim if result.estimate is some(site) {
+    site.is_minimum() == is_minimum and (site.range is none) == is_minimum
+  }
 
   // Nobody is told to stop then, or while much remains on the site or in any one group.
   claim if result.verdict is :not_worthwhile {

@@ -18,6 +18,7 @@ pub fn add_up(comparisons: [Comparison]) -> SiteEstimate? {
     site.found == comparisons.sum(comparison => comparison.defects.size)
       and site.remaining
         == comparisons.sum(comparison => comparison.estimate?.figures.estimate.remaining else 0)
+      and site.is_minimum() == (site.range is none)
       and site.is_minimum() == any comparison in comparisons { comparison.is_minimum() }
   }
 
@@ -44,11 +45,7 @@ pub fn add_up(comparisons: [Comparison]) -> SiteEstimate? {
 pub fn SiteEstimate.total(self) -> Int { @found + @remaining }
 
 // Whether the total is only a minimum, as it is if any group's is.
-pub fn SiteEstimate.is_minimum(self) -> Bool {
-  claim result == (@range is none)
-
-  @range is none
-}
+pub fn SiteEstimate.is_minimum(self) -> Bool { @range is none }
 
 // Each category's sum over the groups, sorted by name.
 fn by_category(comparisons: [Comparison]) -> List<Category> {
