@@ -36,7 +36,7 @@ These are the ones that neither SPEC.md nor README.md gives.
   changes nothing. Repeating any other option is refused.
 
 ### Names
-- Names and categories sort ignoring case, with accented letters after z. I, i, İ and ı all sort as i.
+- Names and categories sort ignoring case, and I, i, İ and ı all sort as i.
 - A name or a page reads the same in a warning or in "Where to look next" as in a table. Control characters
   show as U+FFFD, and left-to-right and right-to-left marks are left out. A line may break at a single
   space, but never inside a run of spaces.
@@ -54,24 +54,18 @@ A warning changes no figure.
   have to be one prefix (perhaps empty) followed by the numbers 1 to n, each once. An id's number is all
   of the digits 0 to 9 at its end, ignoring leading zeros.
 
-### The estimate and the advice
+### The estimate
 - Without `--site`, the total covers the shared pages, and isn't scaled up. Defects found elsewhere are
   added to it, as found, on a line of their own.
 - A chain of duplicates through a page that's left out may be the only overlap.
-- If auditors outside the comparison have used up the remainder, the total is called a minimum and has
-  no range.
 - Estimates are rounded to whole defects, with a half rounded up.
-- The overlap is thin if there are fewer than 7 finds of a defect that another auditor already found.
 - A defect's category is the one that most auditors gave it on the shared pages, or on a tie the one that
   sorts first. Only the first category that each auditor gave it there counts.
 - A category without overlap gets a share of the remainder, marked as a guess.
-- A review "is worthwhile" if its yield reaches `--worth`. It "is not worthwhile" if it falls short even
-  at the top of the range, the overlap isn't thin, and rules 6 and 7 allow it. In every other case,
-  including when there's no total, it "may be worthwhile".
 
 ### With `--site`
-- The rules above about the shared pages apply to each group, with its own auditors and pages. Anyone
-  else who reported there is outside its comparison.
+- The rules about the shared pages apply to each group, with its own auditors and pages. Anyone else who
+  reported there is outside its comparison.
 - A page that no compared auditor checked is in the group "(nobody)", even if only a finding names it.
 - To order groups with as many auditors, each group's names are sorted, and the first are compared, then
   the second, and so on. A group's names are printed in the order of "Auditors compared". Its pages are in
